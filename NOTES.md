@@ -1,0 +1,14 @@
+# Notes
+
+## Open questions
+- **When is a pearl "not needed"?** Taking away every pearl that uniqueness can spare would leave almost no easy puzzles. So a pearl counts as needed if the puzzle can't be solved at its grade without it. An easy puzzle may therefore hold a pearl that an expert could do without.
+- **Is "don't close the loop early" a guess?** It's taken to be a direct deduction, allowed in easy puzzles, since a solver sees it by looking at string that's already drawn.
+
+## Rules that must always hold
+1. My puzzle has an answer, and only one.
+2. The answer is one closed string through the centers of the squares. It never branches or crosses itself.
+3. The string goes straight through each white pearl and turns in at least one square beside it. It turns on each black pearl and goes straight through both squares beside it.
+4. The grade is that of the hardest deduction used, and I get the grade that I asked for.
+5. An easy puzzle never makes me follow a guess to a contradiction.
+6. Every pearl is needed.
+7. The pictures show my puzzle: each pearl in its square, and the necklace along the answer.
