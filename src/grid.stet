@@ -1,0 +1,66 @@
+// Squares, the directions between them, and a value for each square of a rectangle.
+
+// North is the top of the page.
+pub table Direction | dx: Int | dy: Int {
+  north             | 0       | -1
+  east              | 1       | 0
+  south             | 0       | 1
+  west              | -1      | 0
+}
+
+pub fn Direction.right(self) -> Direction {
+  match self {
+    :north => :east
+    :east => :south
+    :south => :west
+    :west => :north
+  }
+}
+
+pub fn Direction.back(self) -> Direction { @right().right() }
+pub fn Direction.left(self) -> Direction { @back().right() }
+
+// The top left square is (0, 0). A square may lie off the grid.
+pub data Square { x: Int, y: Int }
+
+pub fn Square.step(self, way: Direction) -> Square { Square { x: @x + way.dx, y: @y + way.dy } }
+
+// The upper limit only keeps the arithmetic in range. Time and memory run out long before it.
+pub type Side = Int where 2 <= it <= 1_000_000
+
+pub data Extent { width: Side, height: Side }
+
+pub fn Extent.area(self) -> Size { @width * @height }
+
+pub fn Extent.has(self, square: Square) -> Bool {
+  0 <= square.x < @width and 0 <= square.y < @height
+}
+
+// Lists the squares in reading order.
+pub fn Extent.squares(self) -> List<Square> {
+  List.filled_by(@area(), at => Square { x: at % @width, y: at / @width })
+}
+
+fn Extent.position(self, square: Square) -> Int {
+  require @has(square)
+
+  square.y * @width + square.x
+}
+
+pub type Grid<T: Plain> { pub readonly extent: Extent, cells: List<T> }
+
+pub fn filled<T: Plain>(extent: Extent, value: T) -> Grid<T> {
+  Grid { extent, cells: List.filled(extent.area(), value) }
+}
+
+pub fn Grid.at(self, square: Square) -> T {
+  require @extent.has(square)
+
+  @cells[@extent.position(square)]
+}
+
+pub fn Grid.put(edit self, square: Square, value: T) {
+  require @extent.has(square)
+
+  @cells[@extent.position(square)] = value
+}
