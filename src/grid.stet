@@ -25,6 +25,11 @@ pub data Square { x: Int, y: Int }
 
 pub fn Square.step(self, way: Direction) -> Square { Square { x: @x + way.dx, y: @y + way.dy } }
 
+// Returns none unless the two squares share a side.
+pub fn Square.way_to(self, other: Square) -> Direction? {
+  Direction.all.first_where(way => @step(way) == other)
+}
+
 // The upper limit only keeps the arithmetic in range. Time and memory run out long before it.
 pub type Side = Int where 2 <= it <= 1_000_000
 
@@ -48,8 +53,14 @@ fn Extent.position(self, square: Square) -> Int {
 }
 
 pub type Grid<T: Plain> { pub readonly extent: Extent, cells: List<T> }
+  claim @cells.size == @extent.area()
 
 pub fn filled<T: Plain>(extent: Extent, value: T) -> Grid<T> {
+  claim result.extent == extent
+  claim every square: Square {
+    if extent.has(square) { identical(result.at(square), value) }
+  }
+
   Grid { extent, cells: List.filled(extent.area(), value) }
 }
 
@@ -61,6 +72,12 @@ pub fn Grid.at(self, square: Square) -> T {
 
 pub fn Grid.put(edit self, square: Square, value: T) {
   require @extent.has(square)
+  claim @extent == old @extent
+  claim every other: Square {
+    if @extent.has(other) {
+      identical(@at(other), if other == square { value } else { (old self).at(other) })
+    }
+  }
 
   @cells[@extent.position(square)] = value
 }
