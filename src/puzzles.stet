@@ -1,0 +1,52 @@
+// Pearls, and what they ask of the string.
+import ./grid { Extent, Grid, Square }
+import ./loops { Loop, after, prior }
+
+pub type Pearl = white | black
+
+pub type Puzzle { pearls: Grid<Pearl?> }
+
+pub fn Puzzle.empty(extent: Extent) -> Puzzle { Puzzle { pearls: grid.filled(extent, none) } }
+
+pub fn Puzzle.extent(self) -> Extent { @pearls.extent }
+
+// There are no pearls off the grid.
+pub fn Puzzle.pearl(self, square: Square) -> Pearl? {
+  if @extent().has(square) { @pearls.at(square) } else { none }
+}
+
+pub fn Puzzle.put(edit self, square: Square, pearl: Pearl?) { @pearls.put(square, pearl) }
+
+pub fn Puzzle.pearl_squares(self) -> List<Square> {
+  @extent().squares().filter(square => @pearl(square) is not none)
+}
+
+// Returns the pearl that the string could carry at this position, if there is one.
+pub fn site(string: Loop, at: Size) -> Pearl? {
+  require at < string.squares.size
+
+  size = string.squares.size
+  bends_beside = string.bends_at(prior(size, at)) or string.bends_at(after(size, at))
+  pearl_for(string.bends_at(at), bends_beside)
+}
+
+pub table pearl_for(bends_here: Bool, bends_beside: Bool) -> Pearl? {
+  false | true  => :white
+  true  | false => :black
+  _     | _     => none
+}
+
+// Makes the puzzle that has a pearl on every site that the string offers.
+pub fn Puzzle.fully_strung(string: Loop) -> Puzzle {
+  var puzzle = Puzzle.empty(string.extent)
+  for at, square in string.squares { puzzle.put(square, site(string, at)) }
+
+  puzzle
+}
+
+// Says whether the string threads every pearl in the way that its color demands.
+pub fn Puzzle.accepts(self, string: Loop) -> Bool {
+  sites = Puzzle.fully_strung(string)
+  string.extent == @extent()
+    and @pearl_squares().all(square => sites.pearl(square) == @pearl(square))
+}
