@@ -1,14 +1,18 @@
 // Short ways for tests to write their examples.
+import ./boards { Board }
 import ./grid { Direction, Extent, Square }
 import ./puzzles { Puzzle }
+
+fn way_of(letter: u8) -> Direction {
+  Direction.all.first_where(way => way.name[0] == letter) else panic("not a move")
+}
 
 // Lists the squares that a walk steps from. Its moves are the letters n, e, s and w.
 pub fn walk(x: Int, y: Int, moves: Str) -> List<Square> {
   var squares = List<Square>(), square = Square { x, y }
   for letter in moves.bytes {
     squares.push(square)
-    way = Direction.all.first_where(way => way.name[0] == letter) else panic("not a move")
-    square = square.step(way)
+    square = square.step(way_of(letter))
   }
 
   squares
@@ -27,4 +31,9 @@ pub fn drawn(picture: Str) -> Puzzle {
   }
 
   puzzle
+}
+
+// Marks a walk's links as string.
+pub fn pencil(edit board: Board, x: Int, y: Int, moves: Str) {
+  for at, square in walk(x, y, moves) { board.set(square, way_of(moves[at]), :string) }
 }

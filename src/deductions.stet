@@ -1,0 +1,28 @@
+// The kinds of reasoning that solve a puzzle, and how hard each one is.
+import ./boards { Mark }
+import ./grid { Direction, Square }
+
+pub type Grade = easy | medium | hard
+
+pub fn Grade.allows(self, technique: Technique) -> Bool { Int(technique.grade) <= Int(self) }
+
+pub table Technique | grade: Grade | reason: Str {
+  no_branch         | :easy        | "the string can't branch"
+  no_dead_end       | :easy        | "the string can't end"
+  white_straight    | :easy        | "the string runs straight through a white pearl"
+  white_turn        | :easy        | "the string turns beside a white pearl"
+  black_turn        | :easy        | "the string turns on a black pearl"
+  black_straight    | :easy        | "the string runs straight on both sides of a black pearl"
+}
+
+// Says that the link which leaves `square` by `way` has to have this mark.
+pub data Deduction { technique: Technique, square: Square, way: Direction, mark: Mark }
+
+pub fn Deduction.new(
+  technique: Technique,
+  square: Square,
+  way: Direction,
+  mark: Mark,
+) -> Deduction {
+  Deduction { technique, square, way, mark }
+}
