@@ -13,6 +13,7 @@ pub table Technique | grade: Grade | reason: Str {
   white_turn        | :easy        | "the string turns beside a white pearl"
   black_turn        | :easy        | "the string turns on a black pearl"
   black_straight    | :easy        | "the string runs straight on both sides of a black pearl"
+  early_loop        | :easy        | "closing the loop here would leave a pearl out"
 }
 
 // Says that the link which leaves `square` by `way` has to have this mark.

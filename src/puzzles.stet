@@ -21,6 +21,18 @@ pub fn Puzzle.pearl_squares(self) -> List<Square> {
   @extent().squares().filter(square => @pearl(square) is not none)
 }
 
+// Finds a pearl that's in none of these squares.
+pub fn Puzzle.pearl_outside(self, squares: [Square]) -> Square? {
+  for y in 0..@extent().height {
+    for x in 0..@extent().width {
+      square = Square { x, y }
+      if @pearl(square) is not none and not squares.has(square) { return square }
+    }
+  }
+
+  none
+}
+
 // Returns the pearl that the string could carry at this position, if there is one.
 pub fn site(string: Loop, at: Size) -> Pearl? {
   require at < string.squares.size
