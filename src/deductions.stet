@@ -6,14 +6,17 @@ pub type Grade = easy | medium | hard
 
 pub fn Grade.allows(self, technique: Technique) -> Bool { Int(technique.grade) <= Int(self) }
 
-pub table Technique | grade: Grade | reason: Str {
-  no_branch         | :easy        | "the string can't branch"
-  no_dead_end       | :easy        | "the string can't end"
-  white_straight    | :easy        | "the string runs straight through a white pearl"
-  white_turn        | :easy        | "the string turns beside a white pearl"
-  black_turn        | :easy        | "the string turns on a black pearl"
-  black_straight    | :easy        | "the string runs straight on both sides of a black pearl"
-  early_loop        | :easy        | "closing the loop here would leave a pearl out"
+pub table Technique    | grade: Grade | reason: Str {
+  no_branch            | :easy        | "the string can't branch"
+  no_dead_end          | :easy        | "the string can't end"
+  white_straight       | :easy        | "the string runs straight through a white pearl"
+  white_turn           | :easy        | "the string turns beside a white pearl"
+  black_turn           | :easy        | "the string turns on a black pearl"
+  black_straight       | :easy        | "the string runs straight on both sides of a black pearl"
+  early_loop           | :easy        | "closing the loop here would leave a pearl out"
+  three_whites         | :medium      | "the string can't run along three white pearls in a row"
+  two_blacks           | :medium      | "black pearls that touch point away from each other"
+  black_between_whites | :medium      | "a black pearl points away from two white ones on its diagonals"
 }
 
 // Says that the link which leaves `square` by `way` has to have this mark.

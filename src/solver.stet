@@ -1,9 +1,10 @@
 // Solves a puzzle as a person would, one forced link at a time.
 import ./boards { Board }
-import ./deductions { Deduction }
+import ./deductions { Deduction, Grade }
 import ./direct
 import ./grid { Direction, Square }
 import ./loops { Loop }
+import ./patterns
 import ./puzzles { Puzzle }
 import ./strands
 
@@ -60,10 +61,41 @@ pub fn Work.answer(self) -> Loop? {
   if @board.puzzle.accepts(string) { string } else { none }
 }
 
-// Deduces all that it can. It only fails if the puzzle has no answer.
-pub fn work_on(puzzle: Puzzle) -> Work {
+// Finds the easiest way on, for when the easy deductions have run out.
+fn unstick(board: Board, limit: Grade) -> Deduction? {
+  if limit == :easy { return none }
+  patterns.find(board)
+}
+
+// Deduces all that it can with techniques up to `limit`, and only uses a harder one when the easier
+// ones are stuck. It only fails if the puzzle has no answer.
+pub fn work_on(puzzle: Puzzle, limit: Grade) -> Work {
   var work = Work { board: Board(puzzle) }
   for square in puzzle.extent().squares() { work.examine(square) }
   work.follow(0)
+  while work.answer() is none and unstick(work.board, limit) is some(step) {
+    first = work.steps.size
+    work.record(step)
+    work.follow(first)
+  }
+
   work
+}
+
+// A puzzle, its answer, and the deductions that lead there.
+pub type Solved {
+  pub readonly puzzle: Puzzle,
+  pub readonly answer: Loop,
+  pub readonly steps: List<Deduction>,
+}
+
+// Returns none unless techniques up to `limit` force an answer.
+pub fn solve(puzzle: Puzzle, limit: Grade) -> Solved? {
+  work = work_on(puzzle, limit) catch Contradiction(_) { return none }
+  Solved { puzzle, answer: try work.answer(), steps: work.steps }
+}
+
+pub fn Solved.grade(self) -> Grade {
+  if @steps.any(step => step.technique.grade == :hard) { return :hard }
+  if @steps.any(step => step.technique.grade == :medium) { :medium } else { :easy }
 }

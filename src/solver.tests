@@ -1,16 +1,39 @@
+import ./model
 import ./samples { drawn, walk }
 
 test "black pearls in opposite corners force the border" {
-  work = work_on(drawn("x.. ... ..x"))
-  expect work.answer()?.squares == walk(0, 0, "eesswwnn")
+  solved = solve(drawn("x.. ... ..x"), each(Grade.all)) else panic("it has one answer")
+  expect solved.answer.squares == walk(0, 0, "eesswwnn")
+  expect solved.grade() == :easy
 }
 
 test "a puzzle that has several answers is left unsolved" {
-  expect work_on(drawn(each("... ... ...", "x.. ... ...", ".o. ... ..."))).answer() is none
+  expect solve(drawn(each("... ... ...", "x.. ... ...", ".o. ... ...")), each(Grade.all)) is none
 }
 
 test "a puzzle that has no answer ends in a contradiction" {
-  expect work_on(drawn("o.. ... ...")) fails Contradiction {}
-  expect work_on(drawn("... .x. ...")) fails Contradiction {}
-  expect work_on(drawn("x.xx.x ...... x.xx.x")) fails Contradiction {}  // It would take two loops.
+  expect work_on(drawn("o.. ... ..."), :easy) fails Contradiction {}
+  expect work_on(drawn("... .x. ..."), :easy) fails Contradiction {}
+
+  // This one would take two loops.
+  expect work_on(drawn("x.xx.x ...... x.xx.x"), :easy) fails Contradiction {}
+}
+
+type Line = Int where 0 <= it < 5
+
+test "whatever it solves, the model finds that answer and no other" (
+  pearls: List<(Line, Line, puzzles.Pearl)>,
+) {
+  var puzzle = drawn("..... ..... ..... ..... .....")
+  for (x, y, pearl) in pearls { puzzle.put(Square { x, y }, pearl) }
+
+  answers = model.answers(puzzle)
+  work = work_on(puzzle, :hard) catch Contradiction(_) {
+    expect answers.is_empty()
+    return
+  }
+
+  if work.answer() is some(string) {
+    expect answers.size == 1 and model.is_answer(puzzle, string.squares)
+  }
 }
