@@ -17,7 +17,11 @@ pub table Technique    | grade: Grade | reason: Str {
   three_whites         | :medium      | "the string can't run along three white pearls in a row"
   two_blacks           | :medium      | "black pearls that touch point away from each other"
   black_between_whites | :medium      | "a black pearl points away from two white ones on its diagonals"
+  short_guess          | :medium      | "guessing the opposite soon ends in a contradiction"
+  long_guess           | :hard        | "guessing the opposite ends in a contradiction after a long chain"
 }
+
+pub fn Technique.is_guess(self) -> Bool { self is :short_guess | :long_guess }
 
 // Says that the link which leaves `square` by `way` has to have this mark.
 pub data Deduction { technique: Technique, square: Square, way: Direction, mark: Mark }

@@ -1,5 +1,5 @@
 // Solves a puzzle as a person would, one forced link at a time.
-import ./boards { Board }
+import ./boards { Board, Mark }
 import ./deductions { Deduction, Grade }
 import ./direct
 import ./grid { Direction, Square }
@@ -7,6 +7,11 @@ import ./loops { Loop }
 import ./patterns
 import ./puzzles { Puzzle }
 import ./strands
+
+// How many marks a guess may take to be contradicted, counting the guess and any gaps. A short one
+// can be followed in the head, and a long one with a pencil. No puzzle needs a longer one.
+const short_reach = 8
+const long_reach = 40
 
 // A board, and the deductions that put its marks there, in order.
 pub type Work { pub readonly board: Board, pub readonly steps: List<Deduction> = [] }
@@ -41,10 +46,12 @@ fn Work.look_around(edit self, step: Deduction) {
   }
 }
 
-// Draws the easy consequences of the steps from position `first` on, nearest first.
-fn Work.follow(edit self, first: Size) {
+// Draws the easy consequences of the steps from position `first` on, nearest first. If `reach` is
+// given, it stops once there are more steps than that.
+fn Work.follow(edit self, first: Size, reach: Size? = none) {
   var next = first
   while next < @steps.size {
+    if reach is some(most) and @steps.size > most { return }
     @look_around(@steps[next])
     next += 1
   }
@@ -61,10 +68,45 @@ pub fn Work.answer(self) -> Loop? {
   if @board.puzzle.accepts(string) { string } else { none }
 }
 
+// Guesses a mark on a copy of the board. If that's contradicted within `reach` marks, it returns
+// how many it took.
+fn refute(board: Board, square: Square, way: Direction, mark: Mark, reach: Size) -> Size? {
+  var trial = Work { board }
+  {
+    trial.record(Deduction(:long_guess, square, way, mark))
+    trial.follow(0, reach)
+  } catch Contradiction(_) {
+    if trial.steps.size <= reach { return trial.steps.size }
+  }
+
+  none
+}
+
+// Deduces from the first short guess that fails, or else from the shortest long one.
+fn best_guess(board: Board, reach: Size) -> Deduction? {
+  var best: Deduction? = none, longest = reach
+  for square in board.puzzle.extent().squares() {
+    for way in [Direction.east, Direction.south] {
+      if board.mark(square, way) != :unknown { continue }
+      for (guess, opposite) in [(Mark.string, Mark.gap), (Mark.gap, Mark.string)] {
+        length = refute(board, square, way, guess, longest) else continue
+        if length <= short_reach { return Deduction(:short_guess, square, way, opposite) }
+        best = Deduction(:long_guess, square, way, opposite)
+        longest = length - 1
+      }
+    }
+  }
+
+  best
+}
+
 // Finds the easiest way on, for when the easy deductions have run out.
 fn unstick(board: Board, limit: Grade) -> Deduction? {
-  if limit == :easy { return none }
-  patterns.find(board)
+  match limit {
+    :easy => none
+    :medium => patterns.find(board) else best_guess(board, short_reach)
+    :hard => patterns.find(board) else best_guess(board, long_reach)
+  }
 }
 
 // Deduces all that it can with techniques up to `limit`, and only uses a harder one when the easier

@@ -37,3 +37,12 @@ test "whatever it solves, the model finds that answer and no other" (
     expect answers.size == 1 and model.is_answer(puzzle, string.squares)
   }
 }
+
+test "a wrong guess is refuted, but only within its reach, and a right one never is" {
+  board = Board(drawn("....... ....... ..ooo.. ....... ......."))
+  middle = Square { x: 3, y: 2 }
+  length = refute(board, middle, :east, :string, long_reach) else panic("three whites in a row")
+  expect refute(board, middle, :east, :string, length) == length
+  expect refute(board, middle, :east, :string, length - 1) is none
+  expect refute(board, middle, :south, :string, long_reach) is none
+}
