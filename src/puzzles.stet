@@ -17,6 +17,12 @@ pub fn Puzzle.pearl(self, square: Square) -> Pearl? {
 
 pub fn Puzzle.put(edit self, square: Square, pearl: Pearl?) { @pearls.put(square, pearl) }
 
+pub fn Puzzle.without(self, square: Square) -> Puzzle {
+  var thinner = copy self
+  thinner.put(square, none)
+  thinner
+}
+
 pub fn Puzzle.pearl_squares(self) -> List<Square> {
   @extent().squares().filter(square => @pearl(square) is not none)
 }

@@ -1,0 +1,68 @@
+// Makes a puzzle: it reshapes a loop until its pearl sites pin it down, and then thins them out.
+import random { Rng }
+import ./deductions { Grade }
+import ./grid { Direction, Extent, Square }
+import ./puzzles { Puzzle }
+import ./shapes { Shape }
+import ./solver { Solved }
+
+// A tiny grid may have no puzzle of a grade, so the search has to end somewhere.
+pub const max_loops = 2000
+
+// A loop that's still ambiguous after this many rounds is dropped for a new one.
+const max_reshapings = 200
+
+// The same arguments always give the same puzzle. Returns none if no loop gave this grade.
+pub fn make(extent: Extent, grade: Grade, seed: Int) -> Solved? {
+  // Each grade has its own stream, so that one answer doesn't give away another.
+  var rng = random.stream(seed, Int(grade))
+  for _ in 0..max_loops {
+    full = string_pearls(extent, grade, edit rng) else continue
+    thinned = thin(full, grade, edit rng)
+    if thinned.grade() == grade { return thinned }
+  }
+
+  none
+}
+
+// A loop offers enough sites once a pearl on each of them lets the solver find it.
+fn string_pearls(extent: Extent, grade: Grade, edit rng: Rng) -> Solved? {
+  var shape = Shape.grown(extent, edit rng)
+  for _ in 0..max_reshapings {
+    puzzle = Puzzle.fully_strung(shape.outline())
+    if solver.solve(puzzle, grade) is some(solved) { return solved }
+    shape.reshape(undecided(puzzle, grade), 10, edit rng)
+  }
+
+  none
+}
+
+// Lists the squares where the solver is stuck. Only these are reshaped, since a large loop would
+// almost never come right everywhere at once.
+fn undecided(puzzle: Puzzle, grade: Grade) -> List<Square> {
+  work = solver.work_on(puzzle, grade) catch solver.Contradiction(_) {
+    panic("a loop satisfies the pearls on its own sites")
+  }
+
+  puzzle.extent()
+    .squares()
+    .filter(square => Direction.all.any(way => work.board.mark(square, way) == :unknown))
+}
+
+// Removes pearls in a random order, until the puzzle can't be solved without any that's left.
+fn thin(take full: Solved, grade: Grade, edit rng: Rng) -> Solved {
+  var solved = full
+  loop {
+    // A removal can shorten a guess, and so free a pearl that was needed earlier in the round.
+    var squares = solved.puzzle.pearl_squares(), has_changed = false
+    rng.shuffle(edit squares)
+    for square in squares {
+      if solver.solve(solved.puzzle.without(square), grade) is some(thinner) {
+        solved = thinner
+        has_changed = true
+      }
+    }
+
+    if not has_changed { return solved }
+  }
+}
