@@ -30,8 +30,10 @@ pub fn Square.way_to(self, other: Square) -> Direction? {
   Direction.all.first_where(way => @step(way) == other)
 }
 
-// The upper limit only keeps the arithmetic in range. Time and memory run out long before it.
-pub type Side = Int where 2 <= it <= 1_000_000
+// This limit only keeps the arithmetic in range. Time and memory run out long before it.
+pub const max_side = 1_000_000
+
+pub type Side = Int where 2 <= it <= max_side
 
 pub data Extent { width: Side, height: Side }
 
