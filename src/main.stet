@@ -20,7 +20,8 @@ data Options {
 Options is cli.Cli { grade as "--grade", command as "COMMAND" }
 
 type Command =
-  | puzzle  // print a puzzle as SVG
+  | puzzle    // print a puzzle as SVG
+  | necklace  // print its answer as SVG
 
 // A black pearl needs three squares each way.
 type Side = Int where 3 <= it <= grid.max_side
@@ -47,8 +48,11 @@ fn main() -> u8 {
     seed: options.seed else Random.below(1_000_000_000),
   }
 
+  solved = recipe.make()
   match options.command {
-    :puzzle => io.write_stdout(pictures.puzzle_svg(recipe.make().puzzle, recipe.caption()))
+    :puzzle => io.write_stdout(pictures.puzzle_svg(solved.puzzle, recipe.caption()))
+    :necklace =>
+      io.write_stdout(pictures.necklace_svg(solved.puzzle, solved.answer, recipe.caption()))
   }
 
   0

@@ -13,6 +13,14 @@ test "puzzle prints the puzzle that the options ask for" with scenarios {
   })
 }
 
+test "necklace prints that puzzle's answer" with scenarios {
+  solved = sample.make()
+  svg = pictures.necklace_svg(solved.puzzle, solved.answer, "hard · 6 × 5 · seed 7")
+  with_tool(() => {
+    expect run_command("necklace {sample_options}") == CommandResult { stdout: svg }
+  })
+}
+
 test "a fresh puzzle shows the seed that repeats it" with scenarios {
   with_tool(() => {
     fresh = run_command("puzzle")
