@@ -20,12 +20,20 @@ data Options {
 Options is cli.Cli { grade as "--grade", command as "COMMAND" }
 
 type Command =
-  | puzzle    // print a puzzle as SVG
-  | necklace  // print its answer as SVG
+  | puzzle                         // print a puzzle as SVG
+  | necklace                       // print its answer as SVG
+  | save(folder: cli.File, Batch)  // save puzzles and their necklaces in a folder
+
+data Batch {
+  count: Count = 1,  // how many to make, each from the next seed
+}
+
+Batch is cli.Cli
 
 // A black pearl needs three squares each way.
 type Side = Int where 3 <= it <= grid.max_side
 type Seed = Int where it >= 0
+type Count = Int where it >= 1
 
 // What it takes to make the same puzzle again.
 data Recipe { extent: Extent, grade: Grade, seed: Seed }
@@ -40,6 +48,28 @@ fn Recipe.make(self) -> Solved {
   )
 }
 
+fn Recipe.puzzle_svg(self, solved: Solved) -> Text {
+  pictures.puzzle_svg(solved.puzzle, @caption())
+}
+
+fn Recipe.necklace_svg(self, solved: Solved) -> Text {
+  pictures.necklace_svg(solved.puzzle, solved.answer, @caption())
+}
+
+// A file is named for its whole recipe, so one puzzle never replaces another.
+fn Recipe.save(self, folder: Path) {
+  solved = @make()
+  name = "{@grade}-{@extent.width}x{@extent.height}-{@seed}"
+  io.save("{folder}/{name}-necklace.svg", @necklace_svg(solved))
+  io.save("{folder}/{name}-puzzle.svg", @puzzle_svg(solved))
+  Console.print("{name}: {solved.puzzle.pearl_squares().size} pearls")
+}
+
+fn save_batch(first: Recipe, count: Count, folder: Path) {
+  io.make_folders(folder)
+  for offset in 0..count { Recipe { ..first, seed: first.seed + offset }.save(folder) }
+}
+
 fn main() -> u8 {
   options = cli.read<Options>("pearls") catch e { return cli.report(e) }
   recipe = Recipe {
@@ -48,11 +78,16 @@ fn main() -> u8 {
     seed: options.seed else Random.below(1_000_000_000),
   }
 
-  solved = recipe.make()
   match options.command {
-    :puzzle => io.write_stdout(pictures.puzzle_svg(solved.puzzle, recipe.caption()))
-    :necklace =>
-      io.write_stdout(pictures.necklace_svg(solved.puzzle, solved.answer, recipe.caption()))
+    :puzzle => io.write_stdout(recipe.puzzle_svg(recipe.make()))
+    :necklace => io.write_stdout(recipe.necklace_svg(recipe.make()))
+    :save(folder, batch) => {
+      if recipe.seed.checked_add(batch.count - 1) is none {
+        return cli.report(cli.invalid("pearls", "--count goes past the largest seed"))
+      }
+
+      save_batch(recipe, batch.count, folder.path())
+    }
   }
 
   0

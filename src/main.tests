@@ -1,5 +1,5 @@
 // These tests run the real main on a simulated machine.
-import server/scenarios { CommandResult, run_command }
+import server/scenarios { CommandResult, read_file, run_command, write_file }
 
 fn with_tool(scene: fn()) { scenarios.run(main, autostart: false, scene) }
 
@@ -42,5 +42,29 @@ test "it never passes off an easier puzzle when the grid is too small" with scen
   with_tool(() => {
     stderr = "error: found no hard puzzle of 3 by 3 in 2000 loops. Try a larger grid\n"
     expect run_command("puzzle --width 3 --grade hard") == CommandResult { exit_code: 1, stderr }
+  })
+}
+
+test "save writes each puzzle beside its necklace" with scenarios {
+  with_tool(() => {
+    saved = run_command("save book/one --count 2 {sample_options}")
+    expect saved.exit_code == 0
+    expect saved.stdout.lines().map(line => line.cut(':').0) == ["hard-6x5-7", "hard-6x5-8"]
+    for seed in [7, 8] {
+      for kind in ["puzzle", "necklace"] {
+        printed = run_command("{kind} --width 6 --height 5 --grade hard --seed {seed}").stdout
+        expect read_file("book/one/hard-6x5-{seed}-{kind}.svg") == printed
+      }
+    }
+  })
+}
+
+test "save reports a folder that it can't make, and seeds that run out" with scenarios {
+  with_tool(() => {
+    write_file("taken", "mine")
+    expect run_command("save taken").exit_code == 1
+    expect read_file("taken") == "mine"
+    expect run_command("save book --seed {Int.max_value()}").exit_code == 0
+    expect run_command("save book --seed {Int.max_value()} --count 2").exit_code == 2
   })
 }
