@@ -7,6 +7,7 @@ import ./grid { Extent }
 import ./maker
 import ./pictures
 import ./solver { Solved }
+import ./walkthrough
 
 // Makes loop puzzles in which one closed string threads every black and white pearl.
 data Options {
@@ -22,6 +23,7 @@ Options is cli.Cli { grade as "--grade", command as "COMMAND" }
 type Command =
   | puzzle                         // print a puzzle as SVG
   | necklace                       // print its answer as SVG
+  | steps                          // print the deductions that solve it
   | save(folder: cli.File, Batch)  // save puzzles and their necklaces in a folder
 
 data Batch {
@@ -81,6 +83,7 @@ fn main() -> u8 {
   match options.command {
     :puzzle => io.write_stdout(recipe.puzzle_svg(recipe.make()))
     :necklace => io.write_stdout(recipe.necklace_svg(recipe.make()))
+    :steps => io.write_stdout(walkthrough.explain(recipe.make(), recipe.caption()))
     :save(folder, batch) => {
       if recipe.seed.checked_add(batch.count - 1) is none {
         return cli.report(cli.invalid("pearls", "--count goes past the largest seed"))

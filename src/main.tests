@@ -21,6 +21,14 @@ test "necklace prints that puzzle's answer" with scenarios {
   })
 }
 
+test "steps prints that puzzle's deductions" with scenarios {
+  text = walkthrough.explain(sample.make(), "hard · 6 × 5 · seed 7")
+  expect text.contains("[hard]")
+  with_tool(() => {
+    expect run_command("steps {sample_options}") == CommandResult { stdout: text }
+  })
+}
+
 test "a fresh puzzle shows the seed that repeats it" with scenarios {
   with_tool(() => {
     fresh = run_command("puzzle")
