@@ -45,6 +45,13 @@ pub fn Extent.has(self, square: Square) -> Bool {
 
 // Lists the squares in reading order.
 pub fn Extent.squares(self) -> List<Square> {
+  claim every square in result { @has(square) }
+  claim every square: Square {
+    if @has(square) { result.has(square) }
+  } by {
+    prove result[@position(square)] == square
+  }
+
   List.filled_by(@area(), at => Square { x: at % @width, y: at / @width })
 }
 

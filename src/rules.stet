@@ -1,0 +1,118 @@
+// What SPEC.md means by an answer. Only claims use this module, so none of it is built.
+import ./grid { Direction, Square }
+import ./loops { Loop }
+import ./puzzles { Pearl, Puzzle }
+
+spec fn is_step(from: Square, way: Direction, to: Square) -> Bool {
+  to.x == from.x + way.dx and to.y == from.y + way.dy
+}
+
+// The string leaves a square by `way` if the square that it visits next, or the one before, is
+// there.
+pub spec fn leaves(string: Loop, square: Square, way: Direction) -> Bool {
+  opaque
+
+  claim if result {
+    string.extent.has(square) and string.extent.has(square.step(way))
+  }
+
+  ring = string.squares
+  any at in 0..ring.size {
+    ring[at] == square
+      and (is_step(square, way, ring[if at == ring.size - 1 { 0 } else { at + 1 }])
+        or is_step(square, way, ring[if at == 0 { ring.size - 1 } else { at - 1 }]))
+  }
+}
+
+pub spec fn goes_straight(string: Loop, square: Square) -> Bool {
+  (leaves(string, square, :north) and leaves(string, square, :south))
+    or (leaves(string, square, :east) and leaves(string, square, :west))
+}
+
+pub spec fn turns(string: Loop, square: Square) -> Bool {
+  (leaves(string, square, :north) or leaves(string, square, :south))
+    and (leaves(string, square, :east) or leaves(string, square, :west))
+}
+
+pub spec fn satisfies(string: Loop, square: Square, pearl: Pearl?) -> Bool {
+  match pearl {
+    some(:white) => goes_straight(string, square) and any way: Direction {
+      leaves(string, square, way) and turns(string, square.step(way))
+    }
+    some(:black) => turns(string, square) and every way: Direction {
+      if leaves(string, square, way) { goes_straight(string, square.step(way)) }
+    }
+    none => true
+  }
+}
+
+pub spec fn is_answer(puzzle: Puzzle, string: Loop) -> Bool {
+  string.extent == puzzle.extent()
+    and every square: Square { satisfies(string, square, puzzle.pearl(square)) }
+}
+
+// Two loops are the same if they have the same links, wherever they start and whichever way they
+// run.
+pub spec fn is_same_loop(a: Loop, b: Loop) -> Bool {
+  every square: Square {
+    every way: Direction { leaves(a, square, way) == leaves(b, square, way) }
+  }
+}
+
+pub proof fn links_run_both_ways(string: Loop, square: Square, way: Direction) {
+  require string.extent.has(square)
+  claim leaves(string, square, way) == leaves(string, square.step(way), way.back())
+}
+
+// The string has two links in each of its squares, so it never ends, branches or crosses itself.
+pub proof fn never_branches(string: Loop, square: Square) {
+  claim Int(leaves(string, square, :north))
+      + Int(leaves(string, square, :east))
+      + Int(leaves(string, square, :south))
+      + Int(leaves(string, square, :west))
+    == if string.squares.has(square) { 2 } else { 0 }
+}
+
+pub spec fn stays_within(string: Loop, square: Square, region: [Square]) -> Bool {
+  every way: Direction {
+    if leaves(string, square, way) { region.has(square.step(way)) }
+  }
+}
+
+// If the string is somewhere in a region, and has no link out of it, then it's all in there.
+pub proof fn is_one_piece(string: Loop, region: [Square], start: Square) {
+  require string.squares.has(start), region.has(start)
+  require every square in region { stays_within(string, square, region) }
+  claim every square in string.squares { region.has(square) }
+
+  ring = string.squares
+  prove every at in 0..ring.size {
+    if region.has(ring[at]) { region.has(ring[loops.after(ring.size, at)]) }
+  } by {
+    if ring[at].way_to(ring[loops.after(ring.size, at)]) is some(way) {
+      prove leaves(string, ring[at], way)
+    }
+  }
+
+  if ring.find(start) is some(first) {
+    prove every at in first..ring.size { region.has(ring[at]) }
+    prove region.has(ring[ring.size - 1])
+    prove region.has(ring[0])
+    prove every at in 0..ring.size { region.has(ring[at]) }
+  }
+}
+
+// This connects the links of a square with its position in the loop, which is what the code uses.
+pub proof fn links_at(string: Loop, at: Size) {
+  require at < string.squares.size
+
+  spec ring = string.squares
+  claim every way: Direction {
+    leaves(string, ring[at], way)
+      == (ring[at].step(way) == ring[loops.after(ring.size, at)]
+        or ring[at].step(way) == ring[loops.prior(ring.size, at)])
+  }
+
+  claim turns(string, ring[at]) == string.bends_at(at)
+  claim goes_straight(string, ring[at]) == not string.bends_at(at)
+}
