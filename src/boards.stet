@@ -1,14 +1,31 @@
 // A puzzle with a solver's pencil marks on it.
 import ./grid { Direction, Grid, Square }
+import ./loops { Loop }
 import ./puzzles { Pearl, Puzzle }
+import ./rules
 
 // What's known about the link between two neighboring squares.
 pub type Mark = unknown | string | gap
 
 // Each square holds the marks on its four sides, so a link is marked from both of its ends.
 pub type Board { pub readonly puzzle: Puzzle, marks: Grid<[Mark; 4]> }
+  claim @marks.extent == @puzzle.extent()
+
+pub spec fn is_right(mark: Mark, string: Loop, square: Square, way: Direction) -> Bool {
+  mark == :unknown or (mark == :string) == rules.leaves(string, square, way)
+}
+
+// The string is an answer to the puzzle, and every mark agrees with it.
+pub spec fn Board.allows(self, string: Loop) -> Bool {
+  rules.is_answer(@puzzle, string) and every square: Square {
+    every way: Direction { is_right(@mark(square, way), string, square, way) }
+  }
+}
 
 pub fn Board.new(puzzle: Puzzle) -> Board {
+  claim result.puzzle == puzzle
+  claim every string: Loop { result.allows(string) == rules.is_answer(puzzle, string) }
+
   Board { puzzle, marks: grid.filled(puzzle.extent(), [Mark.unknown; 4]) }
 }
 
@@ -28,6 +45,12 @@ pub fn Board.holds(self, square: Square, pearl: Pearl) -> Bool { @puzzle.pearl(s
 
 pub fn Board.set(edit self, square: Square, way: Direction, mark: Mark) {
   require @mark(square, way) == :unknown
+  claim @puzzle == old @puzzle
+  claim every string: Loop {
+    if (old self).allows(string) and is_right(mark, string, square, way) { @allows(string) }
+  } by {
+    rules.links_run_both_ways(string, square, way)
+  }
 
   set_side(edit @marks, square, way, mark)
   set_side(edit @marks, square.step(way), way.back(), mark)

@@ -1,6 +1,7 @@
 // The kinds of reasoning that solve a puzzle, and how hard each one is.
-import ./boards { Mark }
+import ./boards { Board, Mark }
 import ./grid { Direction, Square }
+import ./loops { Loop }
 
 pub type Grade = easy | medium | hard
 
@@ -33,4 +34,15 @@ pub fn Deduction.new(
   mark: Mark,
 ) -> Deduction {
   Deduction { technique, square, way, mark }
+}
+
+pub spec fn Deduction.is_true_of(self, string: Loop) -> Bool {
+  boards.is_right(@mark, string, @square, @way)
+}
+
+// It's true of every answer that the board still allows.
+pub spec fn Deduction.follows_from(self, board: Board) -> Bool {
+  every string: Loop {
+    if board.allows(string) { @is_true_of(string) }
+  }
 }

@@ -2,11 +2,14 @@
 import ./boards { Board }
 import ./deductions { Deduction }
 import ./grid { Direction, Square }
+import ./loops { Loop }
+import ./rules
 
 // Returns a deduction that the board doesn't show yet. If the board has the opposite mark there,
 // that's a contradiction.
 pub fn deduce(board: Board, square: Square) -> Deduction? {
   require board.has(square)
+  claim if result is some(step) { step.follows_from(board) }
 
   pearl = board.puzzle.pearl(square)
   for way in Direction.all {
@@ -23,6 +26,12 @@ pub fn deduce(board: Board, square: Square) -> Deduction? {
 }
 
 fn from_square(board: Board, square: Square, way: Direction) -> Deduction? {
+  claim every string: Loop {
+    if result is some(step) and board.allows(string) { step.is_true_of(string) }
+  } by {
+    rules.never_branches(string, square)
+  }
+
   strings = board.count_others(square, way, :string)
   gaps = board.count_others(square, way, :gap)
   if not board.is_gap(square, way) {
@@ -38,6 +47,13 @@ fn from_square(board: Board, square: Square, way: Direction) -> Deduction? {
 }
 
 fn from_white(board: Board, square: Square, way: Direction) -> Deduction? {
+  proved require board.holds(square, :white)
+  claim every string: Loop {
+    if result is some(step) and board.allows(string) { step.is_true_of(string) }
+  } by {
+    rules.at_white(string, square, way)
+  }
+
   back = way.back()
   ahead = square.step(way)
   is_blocked_across = board.is_gap(square, way.left()) or board.is_gap(square, way.right())
@@ -59,6 +75,13 @@ fn from_white(board: Board, square: Square, way: Direction) -> Deduction? {
 }
 
 fn from_black(board: Board, square: Square, way: Direction) -> Deduction? {
+  proved require board.holds(square, :black)
+  claim every string: Loop {
+    if result is some(step) and board.allows(string) { step.is_true_of(string) }
+  } by {
+    rules.at_black(string, square, way)
+  }
+
   ahead = square.step(way)
   if not board.is_gap(square, way) {
     if board.is_string(square, way.back()) { return Deduction(:black_turn, square, way, :gap) }

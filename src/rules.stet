@@ -116,3 +116,35 @@ pub proof fn links_at(string: Loop, at: Size) {
   claim turns(string, ring[at]) == string.bends_at(at)
   claim goes_straight(string, ring[at]) == not string.bends_at(at)
 }
+
+pub proof fn at_white(string: Loop, square: Square, way: Direction) {
+  require satisfies(string, square, :white)
+  claim leaves(string, square, way) == leaves(string, square, way.back())
+  claim leaves(string, square, way) != leaves(string, square, way.left())
+  claim leaves(string, square, way) != leaves(string, square, way.right())
+  claim if leaves(string, square, way) and leaves(string, square.step(way), way) {
+    not leaves(string, square.step(way.back()), way.back())
+  }
+
+  never_branches(string, square)
+  never_branches(string, square.step(way))
+  never_branches(string, square.step(way.back()))
+  links_run_both_ways(string, square, way)
+  links_run_both_ways(string, square, way.back())
+}
+
+pub proof fn at_black(string: Loop, square: Square, way: Direction) {
+  require satisfies(string, square, :black)
+
+  spec ahead = square.step(way)
+  claim leaves(string, square, way) != leaves(string, square, way.back())
+  claim if leaves(string, square, way) {
+    leaves(string, ahead, way)
+      and not leaves(string, ahead, way.left())
+      and not leaves(string, ahead, way.right())
+  }
+
+  never_branches(string, square)
+  never_branches(string, ahead)
+  links_run_both_ways(string, square, way)
+}
