@@ -9,7 +9,7 @@ import ./rules
 // that's a contradiction.
 pub fn deduce(board: Board, square: Square) -> Deduction? {
   require board.has(square)
-  claim if result is some(step) { step.follows_from(board) }
+  claim if result is some(step) { step.follows_from(board) and step.technique.grade == :easy }
 
   pearl = board.puzzle.pearl(square)
   for way in Direction.all {

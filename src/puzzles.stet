@@ -38,6 +38,8 @@ pub fn Puzzle.pearl_squares(self) -> List<Square> {
 
 // Finds a pearl that's in none of these squares.
 pub fn Puzzle.pearl_outside(self, squares: [Square]) -> Square? {
+  claim if result is some(found) { @pearl(found) is not none and not squares.has(found) }
+
   for y in 0..@extent().height {
     for x in 0..@extent().width {
       square = Square { x, y }

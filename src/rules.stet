@@ -148,3 +148,75 @@ pub proof fn at_black(string: Loop, square: Square, way: Direction) {
   never_branches(string, ahead)
   links_run_both_ways(string, square, way)
 }
+
+pub spec fn joins(string: Loop, from: Square, to: Square) -> Bool {
+  any way: Direction { leaves(string, from, way) and is_step(from, way, to) }
+}
+
+// The string runs through these squares in order, without doubling back.
+pub spec fn runs_along(string: Loop, strand: [Square]) -> Bool {
+  every at in 1..strand.size {
+    joins(string, strand[at - 1], strand[at]) and (at == 1 or strand[at] != strand[at - 2])
+  }
+}
+
+proof fn has_no_third_link(string: Loop, from: Square, square: Square, to: Square) {
+  require joins(string, from, square), joins(string, square, to), from != to
+  claim every way: Direction {
+    leaves(string, square, way) == (is_step(square, way, from) or is_step(square, way, to))
+  }
+
+  prove every way: Direction {
+    leaves(string, square, way) == leaves(string, square.step(way), way.back())
+  } by {
+    links_run_both_ways(string, square, way)
+  }
+
+  never_branches(string, square)
+}
+
+// A piece of the string that closes on itself is the whole string.
+pub proof fn ring_is_whole(string: Loop, ring: [Square]) {
+  require ring.size >= 3, runs_along(string, ring), joins(string, ring[ring.size - 1], ring[0])
+  require ring[ring.size - 2] != ring[0], ring[ring.size - 1] != ring[1]
+  claim every square in string.squares { ring.has(square) }
+
+  prove every at in 0..ring.size { stays_within(string, ring[at], ring) } by {
+    has_no_third_link(
+      string,
+      ring[if at == 0 { ring.size - 1 } else { at - 1 }],
+      ring[at],
+      ring[if at == ring.size - 1 { 0 } else { at + 1 }],
+    )
+  }
+
+  never_branches(string, ring[ring.size - 1])
+  is_one_piece(string, ring, ring[ring.size - 1])
+}
+
+// A loop that has all of another's links has no more.
+pub proof fn holds_no_other_loop(outer: Loop, inner: Loop) {
+  spec ring = inner.squares
+
+  require runs_along(outer, ring), joins(outer, ring[ring.size - 1], ring[0])
+
+  claim is_same_loop(outer, inner)
+
+  ring_is_whole(outer, ring)
+  prove every square: Square {
+    every way: Direction { leaves(outer, square, way) == leaves(inner, square, way) }
+  } by {
+    if ring.find(square) is some(at) {
+      links_at(inner, at)
+      has_no_third_link(
+        outer,
+        ring[loops.prior(ring.size, at)],
+        square,
+        ring[loops.after(ring.size, at)],
+      )
+    } else {
+      never_branches(outer, square)
+      never_branches(inner, square)
+    }
+  }
+}
