@@ -26,6 +26,7 @@ pub fn Technique.is_guess(self) -> Bool { self is :short_guess | :long_guess }
 
 // Says that the link which leaves `square` by `way` has to have this mark.
 pub data Deduction { technique: Technique, square: Square, way: Direction, mark: Mark }
+  where mark != :unknown
 
 pub fn Deduction.new(
   technique: Technique,

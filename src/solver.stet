@@ -6,6 +6,7 @@ import ./grid { Direction, Square }
 import ./loops { Loop }
 import ./patterns
 import ./puzzles { Puzzle }
+import ./rules
 import ./strands
 
 // How many marks a guess may take to be contradicted, counting the guess and any gaps. A short one
@@ -18,7 +19,24 @@ pub type Work { pub readonly board: Board, pub readonly steps: List<Deduction> =
 
 pub type Contradiction {}
 
+spec fn Work.keeps_answers_of(self, earlier: Work) -> Bool {
+  @board.puzzle == earlier.board.puzzle and every string: Loop {
+    if earlier.board.allows(string) { @board.allows(string) }
+  }
+}
+
+spec fn Work.has_no_answer(self) -> Bool {
+  every string: Loop { not @board.allows(string) }
+}
+
 fn Work.record(edit self, step: Deduction) {
+  claim @board.puzzle == old @board.puzzle
+  claim every string: Loop {
+    if (old @board).allows(string) and step.is_true_of(string) {
+      succeeds and @board.allows(string)
+    }
+  }
+
   found = @board.mark(step.square, step.way)
   if found == step.mark { return }
   if found != :unknown { fail Contradiction {} }
@@ -28,15 +46,29 @@ fn Work.record(edit self, step: Deduction) {
 
 // Makes every direct deduction at one square.
 fn Work.examine(edit self, square: Square) {
-  while direct.deduce(@board, square) is some(step) { @record(step) }
+  claim @keeps_answers_of(old self)
+  claim if fails { (old self).has_no_answer() }
+
+  while direct.deduce(@board, square) is some(step) {
+    invariant @keeps_answers_of(old self)
+
+    @record(step)
+  }
 }
 
 // Looks wherever a new mark may matter: at both of its squares, the pearls beside them, and the
 // ends of its strand.
 fn Work.look_around(edit self, step: Deduction) {
+  claim @keeps_answers_of(old self)
+  claim if fails { (old self).has_no_answer() }
+
   for square in [step.square, step.square.step(step.way)] {
+    invariant @keeps_answers_of(old self)
+
     @examine(square)
     for way in Direction.all {
+      invariant @keeps_answers_of(old self)
+
       if @board.puzzle.pearl(square.step(way)) is not none { @examine(square.step(way)) }
     }
   }
@@ -49,8 +81,13 @@ fn Work.look_around(edit self, step: Deduction) {
 // Draws the easy consequences of the steps from position `first` on, nearest first. If `reach` is
 // given, it stops once there are more steps than that.
 fn Work.follow(edit self, first: Size, reach: Size? = none) {
+  claim @keeps_answers_of(old self)
+  claim if fails { (old self).has_no_answer() }
+
   var next = first
   while next < @steps.size {
+    invariant @keeps_answers_of(old self)
+
     if reach is some(most) and @steps.size > most { return }
     @look_around(@steps[next])
     next += 1
@@ -59,18 +96,36 @@ fn Work.follow(edit self, first: Size, reach: Size? = none) {
 
 // Returns the loop on the board, once it's closed and satisfies every pearl.
 pub fn Work.answer(self) -> Loop? {
+  claim if result is some(found) { rules.is_answer(@board.puzzle, found) }
+  claim every other: Loop {
+    if result is some(found) and @board.allows(other) { rules.is_same_loop(other, found) }
+  }
+
   start = try @board.puzzle.pearl_outside([])
   way = try Direction.all.first_where(way => @board.is_string(start, way))
   squares = strands.trace_from(@board, start, way)
   closing = try start.way_to(squares[squares.size - 1])
   if not @board.is_string(start, closing) { return none }
   string = try Loop.of(@board.puzzle.extent(), squares)
+  prove every other: Loop {
+    if @board.allows(other) { rules.is_same_loop(other, string) }
+  } by {
+    rules.links_run_both_ways(other, start, closing)
+    rules.holds_no_other_loop(other, string)
+  }
+
   if @board.puzzle.accepts(string) { string } else { none }
 }
 
 // Guesses a mark on a copy of the board. If that's contradicted within `reach` marks, it returns
 // how many it took.
 fn refute(board: Board, square: Square, way: Direction, mark: Mark, reach: Size) -> Size? {
+  claim every string: Loop {
+    if result is not none and board.allows(string) {
+      not boards.is_right(mark, string, square, way)
+    }
+  }
+
   var trial = Work { board }
   {
     trial.record(Deduction(:long_guess, square, way, mark))
@@ -84,11 +139,19 @@ fn refute(board: Board, square: Square, way: Direction, mark: Mark, reach: Size)
 
 // Deduces from the first short guess that fails, or else from the shortest long one.
 fn best_guess(board: Board, reach: Size) -> Deduction? {
+  claim if result is some(step) { step.follows_from(board) }
+
   var best: Deduction? = none, longest = reach
   for square in board.puzzle.extent().squares() {
+    invariant if best is some(step) { step.follows_from(board) }
+
     for way in [Direction.east, Direction.south] {
+      invariant if best is some(step) { step.follows_from(board) }
+
       if board.mark(square, way) != :unknown { continue }
       for (guess, opposite) in [(Mark.string, Mark.gap), (Mark.gap, Mark.string)] {
+        invariant if best is some(step) { step.follows_from(board) }
+
         length = refute(board, square, way, guess, longest) else continue
         if length <= short_reach { return Deduction(:short_guess, square, way, opposite) }
         best = Deduction(:long_guess, square, way, opposite)
@@ -102,6 +165,8 @@ fn best_guess(board: Board, reach: Size) -> Deduction? {
 
 // Finds the easiest way on, for when the easy deductions have run out.
 fn unstick(board: Board, limit: Grade) -> Deduction? {
+  claim if result is some(step) { step.follows_from(board) }
+
   match limit {
     :easy => none
     :medium => patterns.find(board) else best_guess(board, short_reach)
@@ -112,10 +177,23 @@ fn unstick(board: Board, limit: Grade) -> Deduction? {
 // Deduces all that it can with techniques up to `limit`, and only uses a harder one when the easier
 // ones are stuck. It only fails if the puzzle has no answer.
 pub fn work_on(puzzle: Puzzle, limit: Grade) -> Work {
+  claim if succeeds { result.board.puzzle == puzzle }
+  claim every string: Loop {
+    if rules.is_answer(puzzle, string) { succeeds and result.board.allows(string) }
+  }
+
   var work = Work { board: Board(puzzle) }
-  for square in puzzle.extent().squares() { work.examine(square) }
+  spec blank = work
+  for square in puzzle.extent().squares() {
+    invariant work.keeps_answers_of(blank)
+
+    work.examine(square)
+  }
+
   work.follow(0)
   while work.answer() is none and unstick(work.board, limit) is some(step) {
+    invariant work.keeps_answers_of(blank)
+
     first = work.steps.size
     work.record(step)
     work.follow(first)
@@ -130,9 +208,16 @@ pub type Solved {
   pub readonly answer: Loop,
   pub readonly steps: List<Deduction>,
 }
+  // Exactly one loop satisfies all the pearls.
+  claim rules.is_answer(@puzzle, @answer)
+  claim every other: Loop {
+    if rules.is_answer(@puzzle, other) { rules.is_same_loop(other, @answer) }
+  }
 
 // Returns none unless techniques up to `limit` force an answer.
 pub fn solve(puzzle: Puzzle, limit: Grade) -> Solved? {
+  claim if result is some(solved) { solved.puzzle == puzzle }
+
   work = work_on(puzzle, limit) catch Contradiction(_) { return none }
   Solved { puzzle, answer: try work.answer(), steps: work.steps }
 }
