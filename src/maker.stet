@@ -12,8 +12,17 @@ pub const max_loops = 2000
 // A loop that's still ambiguous after this many rounds is dropped for a new one.
 const max_reshapings = 200
 
+// Without any one of its pearls, the solver can't finish the puzzle at this grade.
+spec fn needs_every_pearl(puzzle: Puzzle, grade: Grade) -> Bool {
+  every square in puzzle.pearl_squares() { solver.solve(puzzle.without(square), grade) is none }
+}
+
 // The same arguments always give the same puzzle. Returns none if no loop gave this grade.
 pub fn make(extent: Extent, grade: Grade, seed: Int) -> Solved? {
+  claim if result is some(made) { made.grade() == grade }
+  claim if result is some(made) { solver.solve(made.puzzle, grade) == made }
+  claim if result is some(made) { needs_every_pearl(made.puzzle, grade) }
+
   // Each grade has its own stream, so that one answer doesn't give away another.
   var rng = random.stream(seed, Int(grade))
   for _ in 0..max_loops {
@@ -27,6 +36,8 @@ pub fn make(extent: Extent, grade: Grade, seed: Int) -> Solved? {
 
 // A loop offers enough sites once a pearl on each of them lets the solver find it.
 fn string_pearls(extent: Extent, grade: Grade, edit rng: Rng) -> Solved? {
+  claim if result is some(full) { solver.solve(full.puzzle, grade) == full }
+
   var shape = Shape.grown(extent, edit rng)
   for _ in 0..max_reshapings {
     puzzle = Puzzle.fully_strung(shape.outline())
@@ -51,12 +62,23 @@ fn undecided(puzzle: Puzzle, grade: Grade) -> List<Square> {
 
 // Removes pearls in a random order, until the puzzle can't be solved without any that's left.
 fn thin(take full: Solved, grade: Grade, edit rng: Rng) -> Solved {
+  proved require solver.solve(full.puzzle, grade) == full
+  claim solver.solve(result.puzzle, grade) == result
+  claim needs_every_pearl(result.puzzle, grade)
+
   var solved = full
   loop {
+    invariant solver.solve(solved.puzzle, grade) == solved
+
     // A removal can shorten a guess, and so free a pearl that was needed earlier in the round.
     var squares = solved.puzzle.pearl_squares(), has_changed = false
     rng.shuffle(edit squares)
-    for square in squares {
+    for at, square in squares {
+      invariant solver.solve(solved.puzzle, grade) == solved
+      invariant has_changed or every kept in solved.puzzle.pearl_squares() {
+        squares[at..].has(kept) or solver.solve(solved.puzzle.without(kept), grade) is none
+      }
+
       if solver.solve(solved.puzzle.without(square), grade) is some(thinner) {
         solved = thinner
         has_changed = true

@@ -27,12 +27,19 @@ pub fn Puzzle.put(edit self, square: Square, pearl: Pearl?) {
 }
 
 pub fn Puzzle.without(self, square: Square) -> Puzzle {
+  claim result.extent() == @extent()
+  claim every other: Square {
+    result.pearl(other) == if other == square { none } else { @pearl(other) }
+  }
+
   var thinner = copy self
   thinner.put(square, none)
   thinner
 }
 
 pub fn Puzzle.pearl_squares(self) -> List<Square> {
+  claim every square: Square { result.has(square) == (@pearl(square) is not none) }
+
   @extent().squares().filter(square => @pearl(square) is not none)
 }
 

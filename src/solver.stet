@@ -216,6 +216,9 @@ pub type Solved {
 
 // Returns none unless techniques up to `limit` force an answer.
 pub fn solve(puzzle: Puzzle, limit: Grade) -> Solved? {
+  // However the steps are labeled, it doesn't even try a guess for an easy puzzle.
+  claim if limit == :easy { refute never called }
+
   claim if result is some(solved) { solved.puzzle == puzzle }
 
   work = work_on(puzzle, limit) catch Contradiction(_) { return none }
@@ -223,6 +226,12 @@ pub fn solve(puzzle: Puzzle, limit: Grade) -> Solved? {
 }
 
 pub fn Solved.grade(self) -> Grade {
+  claim every step in @steps { result.allows(step.technique) }
+  claim result == :easy or any step in @steps { step.technique.grade == result }
+  claim if result == :easy {
+    every step in @steps { not step.technique.is_guess() }
+  }
+
   if @steps.any(step => step.technique.grade == :hard) { return :hard }
   if @steps.any(step => step.technique.grade == :medium) { :medium } else { :easy }
 }
