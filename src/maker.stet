@@ -68,13 +68,10 @@ fn thin(take full: Solved, grade: Grade, edit rng: Rng) -> Solved {
 
   var solved = full
   loop {
-    invariant solver.solve(solved.puzzle, grade) == solved
-
     // A removal can shorten a guess, and so free a pearl that was needed earlier in the round.
     var squares = solved.puzzle.pearl_squares(), has_changed = false
     rng.shuffle(edit squares)
     for at, square in squares {
-      invariant solver.solve(solved.puzzle, grade) == solved
       invariant has_changed or every kept in solved.puzzle.pearl_squares() {
         squares[at..].has(kept) or solver.solve(solved.puzzle.without(kept), grade) is none
       }

@@ -51,8 +51,6 @@ proof fn three_whites(string: Loop, square: Square, way: Direction) {
   at_white(string, square, way)
   at_white(string, square.step(way), way)
   at_white(string, square.step(way.back()), way)
-  links_run_both_ways(string, square, way)
-  links_run_both_ways(string, square, way.back())
 }
 
 // One pearl's arm would go straight through the other.
@@ -61,8 +59,6 @@ proof fn two_blacks(string: Loop, square: Square, way: Direction) {
   claim not leaves(string, square, way)
 
   at_black(string, square, way)
-  at_black(string, square.step(way), way)
-  links_run_both_ways(string, square, way)
 }
 
 // An arm between the whites would make both run beside it, and so block the pearl's other arm.
@@ -72,7 +68,7 @@ proof fn black_between_whites(string: Loop, square: Square, way: Direction) {
   require satisfies(string, square.step(way).step(way.right()), :white)
   claim not leaves(string, square, way)
 
-  at_black(string, square, way.left())
+  at_black(string, square, way.left())  // The other arm goes either left or right.
   no_white_in_the_crook(string, square, way, way.left())
   no_white_in_the_crook(string, square, way, way.right())
 }
@@ -85,6 +81,5 @@ proof fn no_white_in_the_crook(string: Loop, square: Square, way: Direction, sid
   at_black(string, square, way)
   at_black(string, square, side)
   crook = square.step(way).step(side)
-  links_run_both_ways(string, crook, way.back())
   links_run_both_ways(string, crook, side.back())
 }

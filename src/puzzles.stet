@@ -81,11 +81,7 @@ pub fn Puzzle.fully_strung(string: Loop) -> Puzzle {
   claim rules.is_answer(result, string)
 
   var puzzle = Puzzle.empty(string.extent)
-  for at, square in string.squares {
-    invariant rules.is_answer(puzzle, string)
-
-    puzzle.put(square, site(string, at))
-  }
+  for at, square in string.squares { puzzle.put(square, site(string, at)) }
 
   puzzle
 }

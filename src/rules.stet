@@ -88,15 +88,11 @@ pub proof fn is_one_piece(string: Loop, region: [Square], start: Square) {
   ring = string.squares
   prove every at in 0..ring.size {
     if region.has(ring[at]) { region.has(ring[loops.after(ring.size, at)]) }
-  } by {
-    if ring[at].way_to(ring[loops.after(ring.size, at)]) is some(way) {
-      prove leaves(string, ring[at], way)
-    }
   }
 
+  // Follow the string from `start` to the end of the list, and then once more from its beginning.
   if ring.find(start) is some(first) {
     prove every at in first..ring.size { region.has(ring[at]) }
-    prove region.has(ring[ring.size - 1])
     prove region.has(ring[0])
     prove every at in 0..ring.size { region.has(ring[at]) }
   }
@@ -166,12 +162,6 @@ proof fn has_no_third_link(string: Loop, from: Square, square: Square, to: Squar
     leaves(string, square, way) == (is_step(square, way, from) or is_step(square, way, to))
   }
 
-  prove every way: Direction {
-    leaves(string, square, way) == leaves(string, square.step(way), way.back())
-  } by {
-    links_run_both_ways(string, square, way)
-  }
-
   never_branches(string, square)
 }
 
@@ -190,7 +180,6 @@ pub proof fn ring_is_whole(string: Loop, ring: [Square]) {
     )
   }
 
-  never_branches(string, ring[ring.size - 1])
   is_one_piece(string, ring, ring[ring.size - 1])
 }
 
@@ -214,9 +203,6 @@ pub proof fn holds_no_other_loop(outer: Loop, inner: Loop) {
         square,
         ring[loops.after(ring.size, at)],
       )
-    } else {
-      never_branches(outer, square)
-      never_branches(inner, square)
     }
   }
 }

@@ -49,11 +49,7 @@ fn Work.examine(edit self, square: Square) {
   claim @keeps_answers_of(old self)
   claim if fails { (old self).has_no_answer() }
 
-  while direct.deduce(@board, square) is some(step) {
-    invariant @keeps_answers_of(old self)
-
-    @record(step)
-  }
+  while direct.deduce(@board, square) is some(step) { @record(step) }
 }
 
 // Looks wherever a new mark may matter: at both of its squares, the pearls beside them, and the
@@ -63,12 +59,8 @@ fn Work.look_around(edit self, step: Deduction) {
   claim if fails { (old self).has_no_answer() }
 
   for square in [step.square, step.square.step(step.way)] {
-    invariant @keeps_answers_of(old self)
-
     @examine(square)
     for way in Direction.all {
-      invariant @keeps_answers_of(old self)
-
       if @board.puzzle.pearl(square.step(way)) is not none { @examine(square.step(way)) }
     }
   }
@@ -86,8 +78,6 @@ fn Work.follow(edit self, first: Size, reach: Size? = none) {
 
   var next = first
   while next < @steps.size {
-    invariant @keeps_answers_of(old self)
-
     if reach is some(most) and @steps.size > most { return }
     @look_around(@steps[next])
     next += 1
@@ -146,12 +136,8 @@ fn best_guess(board: Board, reach: Size) -> Deduction? {
     invariant if best is some(step) { step.follows_from(board) }
 
     for way in [Direction.east, Direction.south] {
-      invariant if best is some(step) { step.follows_from(board) }
-
       if board.mark(square, way) != :unknown { continue }
       for (guess, opposite) in [(Mark.string, Mark.gap), (Mark.gap, Mark.string)] {
-        invariant if best is some(step) { step.follows_from(board) }
-
         length = refute(board, square, way, guess, longest) else continue
         if length <= short_reach { return Deduction(:short_guess, square, way, opposite) }
         best = Deduction(:long_guess, square, way, opposite)
@@ -183,17 +169,10 @@ pub fn work_on(puzzle: Puzzle, limit: Grade) -> Work {
   }
 
   var work = Work { board: Board(puzzle) }
-  spec blank = work
-  for square in puzzle.extent().squares() {
-    invariant work.keeps_answers_of(blank)
-
-    work.examine(square)
-  }
+  for square in puzzle.extent().squares() { work.examine(square) }
 
   work.follow(0)
   while work.answer() is none and unstick(work.board, limit) is some(step) {
-    invariant work.keeps_answers_of(blank)
-
     first = work.steps.size
     work.record(step)
     work.follow(first)

@@ -27,8 +27,6 @@ pub fn trace_from(board: Board, start: Square, way: Direction) -> List<Square> {
   var here = start.step(way), heading = way
   var strand: List<Square> = [start, here]
   while onward(board, here, heading) is some(next) and here.step(next) != start {
-    invariant strand.size >= 2 and strand[0] == start and strand[1] == start.step(way)
-    invariant not strand[1..].has(start)
     invariant strand[strand.size - 1] == here and strand[strand.size - 2].step(heading) == here
     invariant every string: Loop {
       if board.allows(string) { rules.runs_along(string, strand) }
