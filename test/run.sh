@@ -7,3 +7,14 @@ set -eu
 "$PROGRAM" puzzle --seed 5 > second.svg
 grep -q '<circle' first.svg
 cmp first.svg second.svg
+
+# Full-page puzzles of each grade, and a long thin one.
+"$PROGRAM" save book --seed 1 --grade easy --width 40
+"$PROGRAM" save book --seed 1 --grade medium --width 25
+"$PROGRAM" save book --seed 1 --grade hard --width 20
+"$PROGRAM" save book --seed 1 --grade hard --width 3 --height 60
+set -- book/*.svg
+[ $# = 8 ]
+for picture in "$@"; do
+  [ "$(tail -n 1 "$picture")" = '</svg>' ]
+done
