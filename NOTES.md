@@ -12,3 +12,10 @@
 5. An easy puzzle never makes me follow a guess to a contradiction.
 6. Every pearl is needed.
 7. The pictures show my puzzle: each pearl in its square, and the necklace along the answer.
+
+## Other rules
+- A side is at least 3 squares, the least that fits a black pearl. The upper limit of a million only keeps arithmetic in range.
+- If 2,000 loops give no puzzle of the grade, the command says so and exits with 1, and never offers an easier one. That happens to medium and hard on tiny grids, such as 4 by 4.
+- A wrong option exits with 2, and a file that can't be saved with 1.
+- One seed gives unrelated loops at different grades.
+- `save` uses consecutive seeds, names its files `GRADE-WIDTHxHEIGHT-SEED-puzzle.svg` and `…-necklace.svg`, and replaces files that have those names. If it fails partway, what it has saved stays.
