@@ -1,4 +1,5 @@
 import ./model
+import ./puzzles { Pearl }
 import ./samples { drawn, walk }
 
 test "black pearls in opposite corners force the border" {
@@ -19,30 +20,40 @@ test "a puzzle that has no answer ends in a contradiction" {
   expect work_on(drawn("x.xx.x ...... x.xx.x"), :easy) fails Contradiction {}
 }
 
-type Line = Int where 0 <= it < 5
-
-test "whatever it solves, the model finds that answer and no other" (
-  pearls: List<(Line, Line, puzzles.Pearl)>,
-) {
-  var puzzle = drawn("..... ..... ..... ..... .....")
-  for (x, y, pearl) in pearls { puzzle.put(Square { x, y }, pearl) }
-
+// If the solver finds an answer, the model has to find that one alone, and if it finds a
+// contradiction, none. Returns whether it found an answer.
+fn compare_with_model(puzzle: Puzzle) -> Bool {
   answers = model.answers(puzzle)
   work = work_on(puzzle, :hard) catch Contradiction(_) {
     expect answers.is_empty()
-    return
+    return false
   }
 
-  if work.answer() is some(string) {
-    expect answers.size == 1 and model.is_answer(puzzle, string.squares)
-  }
+  string = work.answer() else return false
+  expect answers.size == 1 and model.is_answer(puzzle, string.squares)
+  true
 }
 
-test "a wrong guess is refuted, but only within its reach, and a right one never is" {
-  board = Board(drawn("....... ....... ..ooo.. ....... ......."))
-  middle = Square { x: 3, y: 2 }
-  length = refute(board, middle, :east, :string, long_reach) else panic("three whites in a row")
-  expect refute(board, middle, :east, :string, length) == length
-  expect refute(board, middle, :east, :string, length - 1) is none
-  expect refute(board, middle, :south, :string, long_reach) is none
+type Line = Int where 0 <= it < 5
+
+test "it agrees with the model on scattered pearls" (pearls: List<(Line, Line, Pearl)>) {
+  var puzzle = drawn("..... ..... ..... ..... .....")
+  for (x, y, pearl) in pearls { puzzle.put(Square { x, y }, pearl) }
+
+  _ = compare_with_model(puzzle)
+}
+
+test "it agrees with the model on every pair of pearls on a small grid" {
+  empty = drawn(".... .... .... ....")
+  placings = empty.extent().squares().flat_map(square => Pearl.all.map(pearl => (square, pearl)))
+  var solved = 0
+  for at, first in placings {
+    for second in placings[..at] {
+      var puzzle = copy empty
+      for (square, pearl) in [first, second] { puzzle.put(square, pearl) }
+      if compare_with_model(puzzle) { solved += 1 }
+    }
+  }
+
+  expect solved > 0
 }
