@@ -14,7 +14,7 @@
 7. The pictures show my puzzle: each pearl in its square, and the necklace along the answer.
 
 ## Other rules
-- A side is at least 3 squares, the least that fits a black pearl. The upper limit of a million only keeps arithmetic in range.
+- A side is at least 3 squares, the least that fits a black pearl. The upper limit of a million only keeps arithmetic in range. SPEC.md gives no largest size, so a grid that's thousands of squares each way isn't refused, and runs out of time or memory.
 - If 2,000 loops give no puzzle of the grade, the command says so and exits with 1, and never offers an easier one. That happens to medium and hard on tiny grids, such as 4 by 4.
 - A wrong option exits with 2, and a file that can't be saved with 1.
 - One seed gives unrelated loops at different grades.
