@@ -1,8 +1,5 @@
 import ./model
-
-fn made(width: Int, height: Int, grade: Grade, seed: Int) -> Solved {
-  make(Extent { width, height }, grade, seed) else panic("no puzzle was found")
-}
+import ./samples { made }
 
 test "trying every loop finds the puzzle's answer and no other" {
   (width, height) = each((5, 5), (6, 5), (5, 6))

@@ -1,7 +1,10 @@
 // Short ways for tests to write their examples.
 import ./boards { Board }
+import ./deductions { Grade }
 import ./grid { Direction, Extent, Square }
+import ./maker
 import ./puzzles { Puzzle }
+import ./solver { Solved }
 
 fn way_of(letter: u8) -> Direction {
   Direction.all.first_where(way => way.name[0] == letter) else panic("not a move")
@@ -31,6 +34,10 @@ pub fn drawn(picture: Str) -> Puzzle {
   }
 
   puzzle
+}
+
+pub fn made(width: Int, height: Int, grade: Grade, seed: Int) -> Solved {
+  maker.make(Extent { width, height }, grade, seed) else panic("no puzzle was found")
 }
 
 // Marks a walk's links as string.

@@ -1,6 +1,8 @@
+import ./deductions { Technique }
 import ./model
 import ./puzzles { Pearl }
-import ./samples { drawn, walk }
+import ./referee { Sheet, easy_rules, opposite, pattern_rules }
+import ./samples { drawn, made, walk }
 
 test "black pearls in opposite corners force the border" {
   solved = solve(drawn("x.. ... ..x"), each(Grade.all)) else panic("it has one answer")
@@ -56,4 +58,76 @@ test "it agrees with the model on every pair of pearls on a small grid" {
   }
 
   expect solved > 0
+}
+
+// Returns the marks that the solver makes from a guess, with no limit, if they end in a
+// contradiction. The guess is the first.
+fn refutation(board: Board, square: Square, way: Direction, guess: Mark) -> List<Deduction>? {
+  var trial = Work { board }
+  {
+    trial.record(Deduction(:long_guess, square, way, guess))
+    trial.follow(0)
+  } catch Contradiction(_) {
+    return trial.steps
+  }
+
+  none
+}
+
+// The solver's board and the referee's sheet, with the same marks on both.
+type Replay { board: Board, sheet: Sheet }
+
+fn Replay.check_guess(self, step: Deduction) {
+  chain = refutation(@board, step.square, step.way, opposite(step.mark))
+    else panic("the guess isn't contradicted")
+  var trial = copy @sheet
+  expect trial.is_contradicted_by(chain)
+  if step.technique == :short_guess {
+    expect chain.size <= 8 and step.technique.grade == :medium
+  } else {
+    expect 8 < chain.size <= 40 and step.technique.grade == :hard
+  }
+}
+
+fn Replay.check(edit self, step: Deduction) {
+  if step.technique is :short_guess | :long_guess {
+    @check_guess(step)
+  } else {
+    expect @sheet.justifies(step)
+    expect step.technique.grade
+      == if pattern_rules.has(step.technique) { Grade.medium } else { :easy }
+  }
+}
+
+// Checks each step against the marks before it.
+fn replay(puzzle: Puzzle, steps: [Deduction]) -> Replay {
+  var so_far = Replay { board: Board(puzzle), sheet: Sheet(puzzle) }
+  for step in steps {
+    so_far.check(step)
+    so_far.board.set(step.square, step.way, step.mark)
+    so_far.sheet.write(step)
+  }
+
+  so_far
+}
+
+test "each step of a made puzzle follows for the reason that it gives, and they finish it" {
+  solved = made(8, 7, each(Grade.all), each(0..8))
+  expect replay(solved.puzzle, solved.steps).sheet.is_finished()
+}
+
+test "the replay meets every technique, even the rare patterns" {
+  pictures = [
+    "x...o. ...... ..x... .o.o.. ...... ..x.o.",
+    "..o... ....o. x..o.. ...o.o o..o.. ......",
+    ".....o.. o.o...o. ........ x..xx..x ....o... x..o.... .....x..",
+  ]
+  var met = Set<Technique>()
+  for picture in pictures {
+    solved = solve(drawn(picture), :hard) else panic("it has one answer")
+    expect replay(solved.puzzle, solved.steps).sheet.is_finished()
+    met.extend(solved.steps.map(step => step.technique))
+  }
+
+  expect Technique.all.filter(technique => not met.has(technique)) == []
 }
