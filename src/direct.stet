@@ -62,16 +62,26 @@ fn from_white(board: Board, square: Square, way: Direction) -> Deduction? {
   }
 
   // If the string couldn't turn in the square behind, it would have to turn in the one ahead.
-  if not board.is_string(square.step(back), back) { return none }
+  if may_turn(board, square.step(back), back) { return none }
   if board.is_string(square, way) and not board.is_gap(ahead, way) {
     return Deduction(:white_turn, ahead, way, :gap)
   }
 
-  if board.is_string(ahead, way) and not board.is_gap(square, way) {
+  if not board.is_gap(square, way) and not may_turn(board, ahead, way) {
     return Deduction(:white_turn, square, way, :gap)
   }
 
   none
+}
+
+// Says whether a string that came into a square on this heading would have room to turn there.
+fn may_turn(board: Board, square: Square, heading: Direction) -> Bool {
+  claim every string: Loop {
+    if board.allows(string) and rules.turns_off(string, square, heading) { result }
+  }
+
+  not board.is_string(square, heading)
+    and not (board.is_gap(square, heading.left()) and board.is_gap(square, heading.right()))
 }
 
 fn from_black(board: Board, square: Square, way: Direction) -> Deduction? {

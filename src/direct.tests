@@ -21,6 +21,17 @@ test "a string that comes straight into a white pearl turns after it" {
   expect from_white(board, middle, :east) == Deduction(:white_turn, middle.step(:east), :east, :gap)
 }
 
+test "the string can't cross a white pearl between two squares that have no room to turn" {
+  var board = Board(drawn("..... ..... ..o.. ..... ....."))
+  for beside in [middle.step(:west), middle.step(:east)] {
+    expect deduce(board, middle) is none
+    board.set(beside, :north, :gap)
+    board.set(beside, :south, :gap)
+  }
+
+  expect deduce(board, middle) == Deduction(:white_turn, middle, :east, :gap)
+}
+
 test "a black pearl's arm is two links long, and can't meet a string side on" {
   var board = Board(drawn("..... ..... ..x.. ..... ....."))
   pencil(edit board, 2, 2, "e")

@@ -1,4 +1,5 @@
 import ./model
+import ./referee { can_solve, easy_rules }
 import ./samples { made }
 
 test "trying every loop finds the puzzle's answer and no other" {
@@ -29,6 +30,20 @@ test "every pearl is needed" {
   for square in puzzle.pearl_squares() {
     expect solver.solve(puzzle.without(square), grade) is none
   }
+}
+
+// The referee works these out without the solver. The seeds above 100 once gave a spare pearl,
+// or a medium puzzle that was really easy.
+test "easy rules finish an easy puzzle, and don't without any one of its pearls" {
+  (side, seed) = each((8, 0), (8, 1), (8, 2), (8, 3), (6, 881), (10, 517))
+  puzzle = made(side, side, :easy, seed).puzzle
+  expect can_solve(puzzle, easy_rules)
+  for square in puzzle.pearl_squares() { expect not can_solve(puzzle.without(square), easy_rules) }
+}
+
+test "easy rules don't finish a medium or hard puzzle" {
+  puzzle = made(6, 6, each(Grade.medium, Grade.hard), each(0, 1, 2, 3, 587, 1130, 1920)).puzzle
+  expect not can_solve(puzzle, easy_rules)
 }
 
 test "a seed repeats its puzzle, and another seed or grade has another answer" {

@@ -178,3 +178,50 @@ pub fn Sheet.is_finished(self) -> Bool {
       and pearls.all(pearl => ring.has(pearl))
   })
 }
+
+// Returns what these rules say about an open link, if anything.
+fn Sheet.decide(edit self, rules: [Technique], square: Square, way: Direction) -> Deduction? {
+  for mark in [Mark.string, Mark.gap] {
+    if not @forbids(rules, square, way, opposite(mark)) { continue }
+    for rule in rules {
+      if @justifies(Deduction(rule, square, way, mark)) {
+        return Deduction(rule, square, way, mark)
+      }
+    }
+  }
+
+  none
+}
+
+// Returns a deduction that these rules allow and the sheet doesn't show yet.
+pub fn Sheet.next_deduction(edit self, rules: [Technique]) -> Deduction? {
+  for (square, way) in @open_links() {
+    if @decide(rules, square, way) is some(step) { return step }
+  }
+
+  none
+}
+
+pub fn Sheet.open_links(self) -> List<(Square, Direction)> {
+  var links = List<(Square, Direction)>()
+  for square in @puzzle.extent().squares() {
+    for way in [Direction.east, Direction.south] {
+      if @mark(square, way) == :unknown { links.push((square, way)) }
+    }
+  }
+
+  links
+}
+
+// Solves a puzzle with these rules alone, as far as they go.
+pub fn can_solve(puzzle: Puzzle, rules: [Technique]) -> Bool {
+  var sheet = Sheet(puzzle)
+  loop {
+    open = sheet.open_links()
+    for (square, way) in open {
+      if sheet.decide(rules, square, way) is some(step) { sheet.write(step) }
+    }
+
+    if sheet.open_links() == open { return sheet.is_finished() }
+  }
+}

@@ -113,13 +113,20 @@ pub proof fn links_at(string: Loop, at: Size) {
   claim goes_straight(string, ring[at]) == not string.bends_at(at)
 }
 
+// The string goes left or right in this square, and doesn't keep its heading.
+pub spec fn turns_off(string: Loop, square: Square, heading: Direction) -> Bool {
+  not leaves(string, square, heading)
+    and (leaves(string, square, heading.left()) or leaves(string, square, heading.right()))
+}
+
 pub proof fn at_white(string: Loop, square: Square, way: Direction) {
   require satisfies(string, square, :white)
   claim leaves(string, square, way) == leaves(string, square, way.back())
   claim leaves(string, square, way) != leaves(string, square, way.left())
   claim leaves(string, square, way) != leaves(string, square, way.right())
-  claim if leaves(string, square, way) and leaves(string, square.step(way), way) {
-    not leaves(string, square.step(way.back()), way.back())
+  claim if leaves(string, square, way) {
+    turns_off(string, square.step(way), way)
+      or turns_off(string, square.step(way.back()), way.back())
   }
 
   never_branches(string, square)

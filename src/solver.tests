@@ -1,3 +1,4 @@
+import random
 import ./deductions { Technique }
 import ./model
 import ./puzzles { Pearl }
@@ -77,25 +78,47 @@ fn refutation(board: Board, square: Square, way: Direction, guess: Mark) -> List
 // The solver's board and the referee's sheet, with the same marks on both.
 type Replay { board: Board, sheet: Sheet }
 
-fn Replay.check_guess(self, step: Deduction) {
+// Returns how many marks it takes to contradict the quickest wrong guess, if there's any.
+fn Replay.quickest_guess(self) -> Size? {
+  @sheet.open_links()
+    .flat_map(
+      ((square, way)) => [Mark.string, Mark.gap].filter_map(
+        guess => refutation(@board, square, way, guess)?.size
+      )
+    )
+    .min()
+}
+
+fn Replay.expect_stuck(edit self, grade: Grade) {
+  expect @sheet.next_deduction(easy_rules) is none
+  if grade == :easy { return }
+  expect @sheet.next_deduction(pattern_rules) is none
+  reach = if grade == :medium { 8 } else { 40 }
+  if @quickest_guess() is some(marks) { expect marks > reach }
+}
+
+// Returns how many marks the guess takes.
+fn Replay.check_guess(self, step: Deduction) -> Size {
   chain = refutation(@board, step.square, step.way, opposite(step.mark))
     else panic("the guess isn't contradicted")
   var trial = copy @sheet
   expect trial.is_contradicted_by(chain)
-  if step.technique == :short_guess {
-    expect chain.size <= 8 and step.technique.grade == :medium
-  } else {
-    expect 8 < chain.size <= 40 and step.technique.grade == :hard
-  }
+  chain.size
 }
 
+// The step has to follow for its reason, have that reason's grade, and wait for the easier ones.
 fn Replay.check(edit self, step: Deduction) {
-  if step.technique is :short_guess | :long_guess {
-    @check_guess(step)
+  if easy_rules.has(step.technique) {
+    expect step.technique.grade == :easy and @sheet.justifies(step)
+  } else if pattern_rules.has(step.technique) {
+    expect step.technique.grade == :medium and @sheet.justifies(step)
+    @expect_stuck(:easy)
+  } else if step.technique == :short_guess {
+    expect step.technique.grade == :medium and @check_guess(step) <= 8
+    expect @sheet.next_deduction(easy_rules + pattern_rules) is none
   } else {
-    expect @sheet.justifies(step)
-    expect step.technique.grade
-      == if pattern_rules.has(step.technique) { Grade.medium } else { :easy }
+    expect step.technique.grade == :hard and @check_guess(step) <= 40
+    @expect_stuck(:medium)
   }
 }
 
@@ -111,7 +134,7 @@ fn replay(puzzle: Puzzle, steps: [Deduction]) -> Replay {
   so_far
 }
 
-test "each step of a made puzzle follows for the reason that it gives, and they finish it" {
+test "each step of a made puzzle follows for its reason, and comes when easier ones are stuck" {
   solved = made(8, 7, each(Grade.all), each(0..8))
   expect replay(solved.puzzle, solved.steps).sheet.is_finished()
 }
@@ -130,4 +153,52 @@ test "the replay meets every technique, even the rare patterns" {
   }
 
   expect Technique.all.filter(technique => not met.has(technique)) == []
+}
+
+test "without any one of its pearls, a made puzzle really is stuck at its grade" {
+  grade = each(Grade.all)
+  puzzle = made(6, 6, grade, each(0..4)).puzzle
+  for square in puzzle.pearl_squares() {
+    thinner = puzzle.without(square)
+    var end = replay(thinner, work_on(thinner, grade).steps)
+    expect not end.sheet.is_finished()
+    end.expect_stuck(grade)
+  }
+}
+
+// Made puzzles meet some positions only once in thousands, so this also marks links at random, as
+// guesses do. The marks are mostly gaps, since string soon decides everything near it.
+test "whatever is marked, the solver draws every easy consequence and no other" {
+  var rng = random.new(each(0..20))
+  for _ in 0..20 {
+    var puzzle = drawn("....... ....... ....... ....... ....... .......")
+    for _ in 0..3 {
+      puzzle.put(Square { x: 1 + rng.below(5), y: 1 + rng.below(4) }, rng.choice(Pearl.all))
+    }
+
+    var work = work_on(puzzle, :easy) catch Contradiction(_) { continue }
+    var sheet = replay(puzzle, work.steps).sheet
+    while rng.choice(sheet.open_links()) is some((square, way)) {
+      first = work.steps.size
+      work.record(Deduction(:long_guess, square, way, if rng.chance(0.8) { :gap } else { :string }))
+      work.follow(first) catch Contradiction(_) {
+        expect sheet.is_contradicted_by(work.steps[first..])
+        break
+      }
+
+      expect not sheet.is_contradicted_by(work.steps[first..])
+      expect sheet.next_deduction(easy_rules) is none
+    }
+  }
+}
+
+test "puzzles that a white pearl's turn decides are easy, though they were once graded medium" {
+  puzzle = drawn(
+    each(
+      "...... o..o.x .o.o.. ...... o.o.x. ......",
+      "...... .oo..o .x..o. ...... ox.o.o ......",
+      "..o... ..x..o .o..o. ....o. ..o... .o...x",
+    )
+  )
+  expect solve(puzzle, :hard)?.grade() == :easy
 }
