@@ -43,9 +43,17 @@ pub fn Board.is_string(self, square: Square, way: Direction) -> Bool {
 pub fn Board.is_gap(self, square: Square, way: Direction) -> Bool { @mark(square, way) == :gap }
 pub fn Board.holds(self, square: Square, pearl: Pearl) -> Bool { @puzzle.pearl(square) == pearl }
 
+pub spec fn Board.agrees_at(self, other: Board, square: Square) -> Bool {
+  every way: Direction { @mark(square, way) == other.mark(square, way) }
+}
+
 pub fn Board.set(edit self, square: Square, way: Direction, mark: Mark) {
   require @mark(square, way) == :unknown
   claim @puzzle == old @puzzle
+  claim every other: Square {
+    if @has(other) and other != square and other != square.step(way) { @agrees_at(old self, other) }
+  }
+
   claim every string: Loop {
     if (old self).allows(string) and is_right(mark, string, square, way) { @allows(string) }
   } by {

@@ -4,12 +4,14 @@ import ./deductions { Deduction }
 import ./grid { Direction, Square }
 import ./loops { Loop }
 import ./rules
+import ./stuck
 
 // Returns a deduction that the board doesn't show yet. If the board has the opposite mark there,
 // that's a contradiction.
 pub fn deduce(board: Board, square: Square) -> Deduction? {
   require board.has(square)
   claim if result is some(step) { step.follows_from(board) and step.technique.grade == :easy }
+  claim if result is none { stuck.is_settled(board, square) }
 
   pearl = board.puzzle.pearl(square)
   for way in Direction.all {

@@ -8,6 +8,7 @@ import ./patterns
 import ./puzzles { Puzzle }
 import ./rules
 import ./strands
+import ./stuck { is_all_settled, is_near, is_settled }
 
 // How many marks a guess may take to be contradicted, counting the guess and any gaps. A short one
 // can be followed in the head, and a long one with a pencil. No puzzle needs a longer one.
@@ -29,7 +30,33 @@ spec fn Work.has_no_answer(self) -> Bool {
   every string: Loop { not @board.allows(string) }
 }
 
+// The square is settled, or else it's near one of the steps from position `first` on, so that
+// following those will come to it.
+spec fn Work.tracks(self, square: Square, first: Int) -> Bool {
+  is_settled(@board, square)
+    or any at in 0..@steps.size { at >= first and is_near(@board.puzzle, @steps[at], square) }
+}
+
+spec fn Work.tracks_all(self, first: Int) -> Bool {
+  every square: Square {
+    if @board.has(square) { @tracks(square, first) }
+  }
+}
+
+// Steps have only been added, and they account for each square that's no longer settled.
+spec fn Work.keeps_track_of(self, earlier: Work) -> Bool {
+  @board.puzzle == earlier.board.puzzle
+    and @steps.size >= earlier.steps.size
+    and (every at in 0..earlier.steps.size { @steps[at] == earlier.steps[at] })
+    and every square: Square {
+      if @board.has(square) and is_settled(earlier.board, square) {
+        @tracks(square, earlier.steps.size)
+      }
+    }
+}
+
 fn Work.record(edit self, step: Deduction) {
+  claim @keeps_track_of(old self)
   claim @board.puzzle == old @board.puzzle
   claim every string: Loop {
     if (old @board).allows(string) and step.is_true_of(string) {
@@ -40,7 +67,16 @@ fn Work.record(edit self, step: Deduction) {
   found = @board.mark(step.square, step.way)
   if found == step.mark { return }
   if found != :unknown { fail Contradiction {} }
+  spec before = @board
   @board.set(step.square, step.way, step.mark)
+  prove every square: Square {
+    if @board.has(square) and is_settled(before, square) {
+      is_settled(@board, square) or is_near(@board.puzzle, step, square)
+    }
+  } by {
+    stuck.stays_settled(before, @board, step, square)
+  }
+
   @steps.push(step)
 }
 
@@ -48,6 +84,7 @@ fn Work.record(edit self, step: Deduction) {
 fn Work.examine(edit self, square: Square) {
   claim @keeps_answers_of(old self)
   claim if fails { (old self).has_no_answer() }
+  claim if succeeds { @keeps_track_of(old self) and is_settled(@board, square) }
 
   while direct.deduce(@board, square) is some(step) { @record(step) }
 }
@@ -57,6 +94,14 @@ fn Work.examine(edit self, square: Square) {
 fn Work.look_around(edit self, step: Deduction) {
   claim @keeps_answers_of(old self)
   claim if fails { (old self).has_no_answer() }
+  claim if succeeds { @keeps_track_of(old self) }
+  claim if succeeds {
+    every square: Square {
+      if @board.has(square) and is_near(@board.puzzle, step, square) {
+        @tracks(square, (old @steps).size)
+      }
+    }
+  }
 
   for square in [step.square, step.square.step(step.way)] {
     @examine(square)
@@ -75,9 +120,12 @@ fn Work.look_around(edit self, step: Deduction) {
 fn Work.follow(edit self, first: Size, reach: Size? = none) {
   claim @keeps_answers_of(old self)
   claim if fails { (old self).has_no_answer() }
+  claim if succeeds and reach is none and (old self).tracks_all(first) { is_all_settled(@board) }
 
   var next = first
   while next < @steps.size {
+    invariant if (old self).tracks_all(first) { @tracks_all(next) }
+
     if reach is some(most) and @steps.size > most { return }
     @look_around(@steps[next])
     next += 1
@@ -151,6 +199,7 @@ fn best_guess(board: Board, reach: Size) -> Deduction? {
 
 // Finds the easiest way on, for when the easy deductions have run out.
 fn unstick(board: Board, limit: Grade) -> Deduction? {
+  proved require is_all_settled(board)
   claim if result is some(step) { step.follows_from(board) }
 
   match limit {
@@ -164,15 +213,23 @@ fn unstick(board: Board, limit: Grade) -> Deduction? {
 // ones are stuck. It only fails if the puzzle has no answer.
 pub fn work_on(puzzle: Puzzle, limit: Grade) -> Work {
   claim if succeeds { result.board.puzzle == puzzle }
+  claim if succeeds { is_all_settled(result.board) }
   claim every string: Loop {
     if rules.is_answer(puzzle, string) { succeeds and result.board.allows(string) }
   }
 
   var work = Work { board: Board(puzzle) }
-  for square in puzzle.extent().squares() { work.examine(square) }
+  squares = puzzle.extent().squares()
+  for at, square in squares {
+    invariant every done in squares[..at] { work.tracks(done, 0) }
+
+    work.examine(square)
+  }
 
   work.follow(0)
   while work.answer() is none and unstick(work.board, limit) is some(step) {
+    invariant is_all_settled(work.board)
+
     first = work.steps.size
     work.record(step)
     work.follow(first)
