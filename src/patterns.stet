@@ -4,12 +4,21 @@ import ./deductions { Deduction, Technique }
 import ./grid { Direction, Square }
 import ./loops { Loop }
 import ./rules { at_black, at_white, leaves, links_run_both_ways, satisfies }
+import ./stuck { has_used_every_pattern, shows_pattern }
 
 // Returns the first deduction from a pattern that the board doesn't show yet.
 pub fn find(board: Board) -> Deduction? {
   claim if result is some(step) { step.follows_from(board) and step.technique.grade == :medium }
+  claim if result is some(step) {
+    shows_pattern(board.puzzle, step.technique, step.square, step.way)
+  }
 
-  for square in board.puzzle.pearl_squares() {
+  claim if result is none { has_used_every_pattern(board) }
+
+  squares = board.puzzle.pearl_squares()
+  for at, square in squares {
+    invariant every done in squares[..at] { stuck.has_used_patterns_at(board, done) }
+
     for way in Direction.all {
       if not board.is_gap(square, way) and rules_out(board, square, way) is some(technique) {
         return Deduction(technique, square, way, :gap)
@@ -21,7 +30,13 @@ pub fn find(board: Board) -> Deduction? {
 }
 
 fn rules_out(board: Board, square: Square, way: Direction) -> Technique? {
+  proved require board.has(square)
   claim if result is some(technique) { technique.grade == :medium }
+  claim if result is none {
+    every pattern: Technique { not shows_pattern(board.puzzle, pattern, square, way) }
+  }
+
+  claim if result is some(pattern) { shows_pattern(board.puzzle, pattern, square, way) }
   claim every string: Loop {
     if result is not none and board.allows(string) { not leaves(string, square, way) }
   } by {

@@ -8,7 +8,7 @@ import ./patterns
 import ./puzzles { Puzzle }
 import ./rules
 import ./strands
-import ./stuck { is_all_settled, is_near, is_settled }
+import ./stuck { has_used_every_pattern, is_all_settled, is_near, is_settled }
 
 // How many marks a guess may take to be contradicted, counting the guess and any gaps. A short one
 // can be followed in the head, and a long one with a pencil. No puzzle needs a longer one.
@@ -158,6 +158,9 @@ pub fn Work.answer(self) -> Loop? {
 // Guesses a mark on a copy of the board. If that's contradicted within `reach` marks, it returns
 // how many it took.
 fn refute(board: Board, square: Square, way: Direction, mark: Mark, reach: Size) -> Size? {
+  // No guess is tried while a pattern, or the rule for a square or a pearl, has more to say.
+  proved require is_all_settled(board) and has_used_every_pattern(board)
+  claim if result is some(marks) { marks <= reach }
   claim every string: Loop {
     if result is not none and board.allows(string) {
       not boards.is_right(mark, string, square, way)
@@ -175,13 +178,64 @@ fn refute(board: Board, square: Square, way: Direction, mark: Mark, reach: Size)
   none
 }
 
+// Guessing the opposite of the step is contradicted within this many marks.
+spec fn is_forced_within(board: Board, step: Deduction, most: Int) -> Bool {
+  opposite = if step.mark == :string { Mark.gap } else { Mark.string }
+  any reach: Size {
+    refute(board, step.square, step.way, opposite, reach) is some(marks) and marks <= most
+  }
+}
+
+// The numbers are README.md's, and aren't taken from the constants, so that those can't drift.
+spec fn is_fair_guess(board: Board, step: Deduction) -> Bool {
+  match step.technique {
+    :short_guess => is_forced_within(board, step, 8)
+    :long_guess => is_forced_within(board, step, 40)
+    else => false
+  }
+}
+
+// Neither guess is contradicted within `reach` marks, on any open link to the east or the south.
+// Every link is one of those for one of its squares.
+spec fn resists_guesses_at(board: Board, square: Square, reach: Size) -> Bool {
+  every way in [Direction.east, Direction.south] {
+    if board.mark(square, way) == :unknown {
+      refute(board, square, way, :string, reach) is none
+        and refute(board, square, way, :gap, reach) is none
+    }
+  }
+}
+
+spec fn resists_guesses(board: Board, reach: Size) -> Bool {
+  every square: Square {
+    if board.has(square) { resists_guesses_at(board, square, reach) }
+  }
+}
+
+// No pattern or guess that this grade allows is left.
+spec fn is_beyond(board: Board, grade: Grade) -> Bool {
+  match grade {
+    :easy => true
+    :medium => has_used_every_pattern(board) and resists_guesses(board, 8)
+    :hard => has_used_every_pattern(board) and resists_guesses(board, 40)
+  }
+}
+
 // Deduces from the first short guess that fails, or else from the shortest long one.
 fn best_guess(board: Board, reach: Size) -> Deduction? {
-  claim if result is some(step) { step.follows_from(board) }
+  proved require is_all_settled(board) and has_used_every_pattern(board) and reach <= 40
+  claim if result is some(step) { step.follows_from(board) and is_fair_guess(board, step) }
+  claim if result is some(step) and reach <= 8 { step.technique == :short_guess }
+  claim if result is none { resists_guesses(board, reach) }
 
   var best: Deduction? = none, longest = reach
-  for square in board.puzzle.extent().squares() {
-    invariant if best is some(step) { step.follows_from(board) }
+  squares = board.puzzle.extent().squares()
+  for at, square in squares {
+    invariant if best is none {
+      longest == reach and every done in squares[..at] { resists_guesses_at(board, done, reach) }
+    }
+
+    invariant if best is some(step) { step.follows_from(board) and is_fair_guess(board, step) }
 
     for way in [Direction.east, Direction.south] {
       if board.mark(square, way) != :unknown { continue }
@@ -200,7 +254,13 @@ fn best_guess(board: Board, reach: Size) -> Deduction? {
 // Finds the easiest way on, for when the easy deductions have run out.
 fn unstick(board: Board, limit: Grade) -> Deduction? {
   proved require is_all_settled(board)
-  claim if result is some(step) { step.follows_from(board) }
+  claim if result is some(step) { step.follows_from(board) and limit.allows(step.technique) }
+  claim if result is some(step) {
+    stuck.shows_pattern(board.puzzle, step.technique, step.square, step.way)
+      or is_fair_guess(board, step)
+  }
+
+  claim if result is none { is_beyond(board, limit) }
 
   match limit {
     :easy => none
@@ -214,6 +274,7 @@ fn unstick(board: Board, limit: Grade) -> Deduction? {
 pub fn work_on(puzzle: Puzzle, limit: Grade) -> Work {
   claim if succeeds { result.board.puzzle == puzzle }
   claim if succeeds { is_all_settled(result.board) }
+  claim if succeeds and result.answer() is none { is_beyond(result.board, limit) }
   claim every string: Loop {
     if rules.is_answer(puzzle, string) { succeeds and result.board.allows(string) }
   }

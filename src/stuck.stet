@@ -1,7 +1,7 @@
 // What it means for the easier deductions to have run out. Only claims use this module, and it
 // shares no reasoning with the solver, so that a deduction can't be overlooked in both by one slip.
 import ./boards { Board }
-import ./deductions { Deduction }
+import ./deductions { Deduction, Technique }
 import ./grid { Direction, Square }
 import ./puzzles { Puzzle }
 
@@ -136,5 +136,39 @@ proof fn sees_no_further(before: Board, after: Board, square: Square) {
 
   prove every way: Direction {
     could_avoid(after, square, way) == could_avoid(before, square, way)
+  }
+}
+
+// README.md's three patterns, each of which keeps the string from leaving `square` by `way`.
+pub spec fn shows_pattern(
+  puzzle: Puzzle,
+  pattern: Technique,
+  square: Square,
+  way: Direction,
+) -> Bool {
+  next = square.step(way)
+  match pattern {
+    :three_whites => puzzle.pearl(square.step(way.back())) == :white
+      and puzzle.pearl(square) == :white
+      and puzzle.pearl(next) == :white
+    :two_blacks => puzzle.pearl(square) == :black and puzzle.pearl(next) == :black
+    :black_between_whites => puzzle.pearl(square) == :black
+      and puzzle.pearl(next.step(way.left())) == :white
+      and puzzle.pearl(next.step(way.right())) == :white
+    else => false
+  }
+}
+
+pub spec fn has_used_every_pattern(board: Board) -> Bool {
+  every square: Square {
+    if board.has(square) { has_used_patterns_at(board, square) }
+  }
+}
+
+pub spec fn has_used_patterns_at(board: Board, square: Square) -> Bool {
+  every way: Direction {
+    every pattern: Technique {
+      if shows_pattern(board.puzzle, pattern, square, way) { board.mark(square, way) == :gap }
+    }
   }
 }
