@@ -36,6 +36,13 @@ pub fn drawn(picture: Str) -> Puzzle {
   puzzle
 }
 
+// Between them, these puzzles take every technique.
+pub const every_technique: List<Text> = [
+  "x...o. ...... ..x... .o.o.. ...... ..x.o.",
+  "..o... ....o. x..o.. ...o.o o..o.. ......",
+  ".....o.. o.o...o. ........ x..xx..x ....o... x..o.... .....x..",
+]
+
 pub fn made(width: Int, height: Int, grade: Grade, seed: Int) -> Solved {
   maker.make(Extent { width, height }, grade, seed) else panic("no puzzle was found")
 }

@@ -3,7 +3,7 @@ import ./deductions { Technique }
 import ./model
 import ./puzzles { Pearl }
 import ./referee { Sheet, easy_rules, opposite, pattern_rules }
-import ./samples { drawn, made, walk }
+import ./samples { drawn, every_technique, made, walk }
 
 test "black pearls in opposite corners force the border" {
   solved = solve(drawn("x.. ... ..x"), each(Grade.all)) else panic("it has one answer")
@@ -140,13 +140,8 @@ test "each step of a made puzzle follows for its reason, and comes when easier o
 }
 
 test "the replay meets every technique, even the rare patterns" {
-  pictures = [
-    "x...o. ...... ..x... .o.o.. ...... ..x.o.",
-    "..o... ....o. x..o.. ...o.o o..o.. ......",
-    ".....o.. o.o...o. ........ x..xx..x ....o... x..o.... .....x..",
-  ]
   var met = Set<Technique>()
-  for picture in pictures {
+  for picture in every_technique {
     solved = solve(drawn(picture), :hard) else panic("it has one answer")
     expect replay(solved.puzzle, solved.steps).sheet.is_finished()
     met.extend(solved.steps.map(step => step.technique))
