@@ -1,8 +1,9 @@
 import ./deductions { Grade }
-import ./maker
+import ./grid { Direction }
 import ./model
 import ./puzzles { Pearl }
-import ./samples { drawn, walk }
+import ./samples { drawn, made, walk }
+import ./viewer { Page, Point, view }
 
 test "a puzzle's picture has each pearl in its square, and no string" {
   svg = puzzle_svg(drawn("x... .... ..o."), "easy")
@@ -63,10 +64,111 @@ fn read_string(svg: Str) -> List<Square> {
 
 test "read back from the pictures, the necklace answers the puzzle" {
   extent = Extent { width: 9, height: 6 }
-  made = maker.make(extent, each(Grade.all), each(0..4)) else panic("no puzzle was found")
-  printed = read_pearls(puzzle_svg(made.puzzle, ""), extent)
-  necklace = necklace_svg(made.puzzle, made.answer, "")
-  expect printed == made.puzzle and read_pearls(necklace, extent) == printed
+  solved = made(9, 6, each(Grade.all), each(0..4))
+  printed = read_pearls(puzzle_svg(solved.puzzle, ""), extent)
+  necklace = necklace_svg(solved.puzzle, solved.answer, "")
+  expect printed == solved.puzzle and read_pearls(necklace, extent) == printed
   expect Loop.of(extent, read_string(necklace)) is not none
   expect model.is_answer(printed, read_string(necklace))
+}
+
+// A picture as a person sees it. The squares are found from the frame that's drawn around them.
+type Sight { page: Page, corner: Point, side: F64 }
+
+fn look_at(svg: Str, extent: Extent) -> Sight {
+  shown = view(svg)
+  frame = shown.shapes.first_where(shape => shape.name == "rect" and shape.get("fill") == "none")
+    else panic("the grid has no frame")
+  side = frame.number("width") / F64(extent.width)
+  expect side > 0.0 and frame.number("height") == side * F64(extent.height)
+  Sight { page: shown, corner: frame.place(), side }
+}
+
+// `dx` and `dy` are from the square's center, and a square's side is 1.
+fn Sight.point(self, square: Square, dx: F64, dy: F64) -> Point {
+  Point {
+    x: @corner.x + (F64(square.x) + 0.5 + dx) * @side,
+    y: @corner.y + (F64(square.y) + 0.5 + dy) * @side,
+  }
+}
+
+fn Sight.stands_out(self, point: Point, contrast: F64) -> Bool {
+  @page.color_at(point).contrast(@page.color_at(Point { x: 1.0, y: 1.0 })) > contrast
+}
+
+// It looks for a rim on a diagonal, away from the string, and then at the color inside.
+fn Sight.pearl(self, square: Square) -> Pearl? {
+  diagonal = List.filled_by(6, at => 0.15 + 0.02 * F64(at))
+  if not diagonal.any(out => @stands_out(@point(square, out, out), 0.25)) { return none }
+  inside = [(0.0, 0.0), (0.1, 0.0), (0.0, 0.15), (-0.2, 0.0), (0.0, -0.25), (0.2, 0.2)]
+  lightness =
+    inside.sum(((dx, dy)) => @page.color_at(@point(square, dx, dy)).lightness()) / F64(inside.size)
+  if lightness > 0.75 { return :white }
+  if lightness < 0.35 { :black } else { panic("a pearl is gray") }
+}
+
+// It looks between the rim of a pearl and the side of the square.
+fn Sight.has_string(self, square: Square, way: Direction) -> Bool {
+  @stands_out(@point(square, 0.42 * F64(way.dx), 0.42 * F64(way.dy)), 0.25)
+}
+
+fn links_of(ring: [Square]) -> Set<(Square, Square)> {
+  var links = Set<(Square, Square)>()
+  for at, square in ring {
+    links.extend([(square, ring[(at + 1) % ring.size]), (ring[(at + 1) % ring.size], square)])
+  }
+
+  links
+}
+
+test "to the eye, each pearl has its color and square, and only the necklace has the answer" {
+  (width, height) = each((3, 8), (9, 4), (5, 7))
+  solved = made(width, height, :easy, 1)
+  (svg, links) = if each(true, false) {
+    (necklace_svg(solved.puzzle, solved.answer, ""), links_of(solved.answer.squares))
+  } else {
+    (puzzle_svg(solved.puzzle, ""), links_of([]))
+  }
+
+  expect Pearl.all.all(
+    pearl => solved.puzzle.pearl_squares().any(square => solved.puzzle.pearl(square) == pearl)
+  )
+  sight = look_at(svg, solved.puzzle.extent())
+  for square in solved.puzzle.extent().squares() {
+    expect sight.pearl(square) == solved.puzzle.pearl(square)
+    for way in Direction.all {
+      expect sight.has_string(square, way) == links.has((square, square.step(way)))
+
+      // Each side is ruled, which shows best beside where the string would cross it.
+      (dx, dy) = (F64(way.dx), F64(way.dy))
+      expect sight.stands_out(sight.point(square, 0.5 * dx + 0.3 * dy, 0.5 * dy + 0.3 * dx), 0.05)
+    }
+  }
+}
+
+test "the grid lies within the page, below a caption that can be read" {
+  extent = Extent { width: each(3, 6, 7, 40), height: each(3, 60) }
+  caption = "medium · {extent.width} × {extent.height} · seed {Int.max_value()}"
+  string = Loop.of(extent, walk(0, 0, "eesswwnn")) else panic("it's a loop")
+  puzzle = Puzzle.fully_strung(string)
+  sight = look_at(each(puzzle_svg(puzzle, caption), necklace_svg(puzzle, string, caption)), extent)
+  far = sight.point(Square { x: extent.width - 1, y: extent.height - 1 }, 0.5, 0.5)
+  expect sight.corner.x >= 10.0
+  expect far.x <= sight.page.width - 10.0 and far.y <= sight.page.height - 10.0
+
+  expect sight.page.texts.map(((_, words)) => words) == ["A String of Pearls", caption]
+  var top = 0.0
+  for (text, words) in sight.page.texts {
+    // A letter is taken to be 0.6 of its size wide, and to hang a quarter of it below the line.
+    Point { x, y } = text.place()
+    size = text.number("font-size")
+    half = 0.3 * size * F64(words.char_count())
+    expect text.get("text-anchor") == "middle" and half <= x <= sight.page.width - half
+    expect size >= 10.0 and y - size >= top
+    ink = viewer.Color.named(text.get("fill") else "black")
+    expect ink.contrast(sight.page.color_at(text.place())) > 0.5
+    top = y + size / 4.0
+  }
+
+  expect sight.corner.y > top
 }
