@@ -45,6 +45,8 @@ fn Recipe.caption(self) -> Text {
 }
 
 fn Recipe.make(self) -> Solved {
+  claim if succeeds { maker.make(@extent, @grade, @seed) == result }
+
   maker.make(@extent, @grade, @seed) else fail error.other(
     "found no {@grade} puzzle of {@extent.width} by {@extent.height} in {maker.max_loops} loops. Try a larger grid"
   )

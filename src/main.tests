@@ -1,20 +1,23 @@
 // These tests run the real main on a simulated machine.
 import server/scenarios { CommandResult, read_file, run_command, write_file }
+import ./samples
 
 fn with_tool(scene: fn()) { scenarios.run(main, autostart: false, scene) }
 
-const sample = Recipe { extent: Extent { width: 6, height: 5 }, grade: :hard, seed: 7 }
+// It comes straight from the maker, so that an option can't be lost on the way there unnoticed.
+fn sample() -> Solved { samples.made(6, 5, :hard, 7) }
+
 const sample_options = "--width 6 --height 5 --grade hard --seed 7"
 
 test "puzzle prints the puzzle that the options ask for" with scenarios {
-  svg = pictures.puzzle_svg(sample.make().puzzle, "hard · 6 × 5 · seed 7")
+  svg = pictures.puzzle_svg(sample().puzzle, "hard · 6 × 5 · seed 7")
   with_tool(() => {
     expect run_command("puzzle {sample_options}") == CommandResult { stdout: svg }
   })
 }
 
 test "necklace prints that puzzle's answer" with scenarios {
-  solved = sample.make()
+  solved = sample()
   svg = pictures.necklace_svg(solved.puzzle, solved.answer, "hard · 6 × 5 · seed 7")
   with_tool(() => {
     expect run_command("necklace {sample_options}") == CommandResult { stdout: svg }
@@ -22,7 +25,7 @@ test "necklace prints that puzzle's answer" with scenarios {
 }
 
 test "steps prints that puzzle's deductions" with scenarios {
-  text = walkthrough.explain(sample.make(), "hard · 6 × 5 · seed 7")
+  text = walkthrough.explain(sample(), "hard · 6 × 5 · seed 7")
   expect text.contains("[hard]")
   with_tool(() => {
     expect run_command("steps {sample_options}") == CommandResult { stdout: text }

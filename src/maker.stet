@@ -19,7 +19,7 @@ spec fn needs_every_pearl(puzzle: Puzzle, grade: Grade) -> Bool {
 
 // The same arguments always give the same puzzle. Returns none if no loop gave this grade.
 pub fn make(extent: Extent, grade: Grade, seed: Int) -> Solved? {
-  claim if result is some(made) { made.grade() == grade }
+  claim if result is some(made) { made.grade() == grade and made.puzzle.extent() == extent }
   claim if result is some(made) { solver.solve(made.puzzle, grade) == made }
   claim if result is some(made) { needs_every_pearl(made.puzzle, grade) }
 
@@ -37,6 +37,7 @@ pub fn make(extent: Extent, grade: Grade, seed: Int) -> Solved? {
 // A loop offers enough sites once a pearl on each of them lets the solver find it.
 fn string_pearls(extent: Extent, grade: Grade, edit rng: Rng) -> Solved? {
   claim if result is some(full) { solver.solve(full.puzzle, grade) == full }
+  claim if result is some(full) { full.puzzle.extent() == extent }
 
   var shape = Shape.grown(extent, edit rng)
   for _ in 0..max_reshapings {
@@ -65,6 +66,7 @@ fn thin(take full: Solved, grade: Grade, edit rng: Rng) -> Solved {
   proved require solver.solve(full.puzzle, grade) == full
   claim solver.solve(result.puzzle, grade) == result
   claim needs_every_pearl(result.puzzle, grade)
+  claim result.puzzle.extent() == (old full).puzzle.extent()
 
   var solved = full
   loop {
