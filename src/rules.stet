@@ -169,7 +169,7 @@ proof fn has_no_third_link(string: Loop, from: Square, square: Square, to: Squar
     leaves(string, square, way) == (is_step(square, way, from) or is_step(square, way, to))
   }
 
-  never_branches(string, square)
+  never_branches(string, square)  // The square has two links, and these are they.
 }
 
 // A piece of the string that closes on itself is the whole string.

@@ -106,13 +106,6 @@ pub proof fn stays_settled(before: Board, after: Board, step: Deduction, square:
   }
 
   if is_settled(before, square) and not is_near(before.puzzle, step, square) {
-    if before.puzzle.pearl(square) is not none {
-      prove after.agrees_at(before, square.step(:north))
-      prove after.agrees_at(before, square.step(:east))
-      prove after.agrees_at(before, square.step(:south))
-      prove after.agrees_at(before, square.step(:west))
-    }
-
     sees_no_further(before, after, square)
   }
 }
