@@ -197,3 +197,23 @@ test "puzzles that a white pearl's turn decides are easy, though they were once 
   )
   expect solve(puzzle, :hard)?.grade() == :easy
 }
+
+test "a guess is followed for as many marks as it's allowed, and no more" {
+  set_time_limit(120s)
+  var lengths = Set<Size>()
+  for seed in 0..10 {
+    puzzle = made(9, 9, :hard, seed).puzzle
+    stopped = replay(puzzle, work_on(puzzle, :easy).steps)
+    for (square, way) in stopped.sheet.open_links() {
+      for guess in [Mark.string, Mark.gap] {
+        length = refutation(stopped.board, square, way, guess)?.size else continue
+        expect refute(stopped.board, square, way, guess, length) == length
+        expect refute(stopped.board, square, way, guess, length - 1) is none
+        lengths.add(length)
+      }
+    }
+  }
+
+  // The samples reach both sides of both limits.
+  expect [8, 9, 40, 41].filter(length => not lengths.has(length)) == []
+}
