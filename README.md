@@ -28,20 +28,32 @@ The maker reshapes a random loop until pearls on all of its sites pin it down, a
 | medium | Patterns: three whites in a row, two blacks that touch, or a black with two whites on its diagonals. Or a guess that's contradicted within 8 pencil marks. |
 | hard | A guess that's contradicted within 40 marks. There's never a guess inside a guess. |
 
+The solver follows a guess outward by easy deductions, nearest first. The guess and every mark after it count, whether or not the contradiction turns out to need them.
+
 ## How sure it is
 
 Proved, for every puzzle that's made, against the rules as src/rules.stet states them:
 - No loop but its answer satisfies all the pearls.
-- The hardest deduction listed for it has the grade that you asked for.
+- It has the size that the maker was asked for, and the hardest deduction listed for it has the grade.
 - An easy puzzle is solved without trying any guess.
 - Without any one of its pearls, the solver can't finish it at that grade.
+
+Proved of the solver, on any puzzle, against the easy rules and patterns as src/stuck.stet states them:
+- It only turns to a pattern or a guess, or gives up, when the rule for one square or one pearl decides no more links. Seeing every loop that would close early is only tested.
+- It only guesses when none of the three patterns is left, and a pattern that it finds has that pattern's pearls at its place.
+- A medium guess is contradicted within 8 marks, and a hard one within 40, by the solver's own count. That the count is right is only tested.
+- It only gives up at medium or hard when no pattern is left, and it has tried both guesses on every open link with that grade's limit. That it follows each guess all the way to the limit is only tested.
 
 Checked for every puzzle as it's made, by checks that are proved to let nothing wrong through:
 - The answer is one closed loop that never branches or crosses itself, and it satisfies every pearl.
 
 Only tested:
-- A puzzle is found at all, of the size that you asked for, and its seed repeats it.
-- Each deduction is listed under the right name, and a medium or hard puzzle can't be solved by an easier grade's deductions.
-- The pictures, the wording of the steps, and the command line.
+- A puzzle is found at all, and its seed repeats it.
+- Each listed step follows from the marks before it, for the reason that it gives, and a hard guess only comes when there's no medium one. A referee that shares no reasoning with the solver (src/referee.tests) replays the steps. It checks the marks of each guess too, but takes their order from the solver.
+- Easy deductions don't solve a medium or hard puzzle, or an easy one that lacks a pearl. The referee works those out by itself. That medium deductions don't solve a hard puzzle, or that a medium or hard one needs each pearl, also rests on the solver's way of following a guess.
+- The solver notices when its marks have finished the loop.
+- `steps` gives each deduction's row, column, direction and reason.
+- The pictures show each pearl in its square and its color, the necklace's thread along the answer, and the grid and caption within the page. A small SVG viewer (src/viewer.tests) judges that, and not a browser. It leaves out the beads on the thread, and estimates the width of text.
+- The command line, and the files that it saves.
 
 The tests also compare small puzzles with a search through every possible loop.
