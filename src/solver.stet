@@ -318,6 +318,12 @@ pub fn solve(puzzle: Puzzle, limit: Grade) -> Solved? {
 
   claim if result is some(solved) { solved.puzzle == puzzle }
 
+  // It gives up just where `work_on` does, and lists its steps, so that `work_on`'s claims cover
+  // the grade, and each pearl that's kept because the solver can't finish without it.
+  claim (result is none)
+    == (work_on(puzzle, limit) fails or work_on(puzzle, limit).answer() is none)
+  claim if result is some(solved) { solved.steps == work_on(puzzle, limit).steps }
+
   work = work_on(puzzle, limit) catch Contradiction(_) { return none }
   Solved { puzzle, answer: try work.answer(), steps: work.steps }
 }
