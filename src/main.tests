@@ -40,6 +40,18 @@ test "a fresh puzzle shows the seed that repeats it" with scenarios {
   })
 }
 
+test "without a seed, each run makes a new puzzle" with scenarios {
+  with_tool(() => {
+    // The heading is left out, since a new seed in the caption isn't a new puzzle.
+    drawings = List.filled_by(4, _ => {
+      svg = run_command("puzzle --grade easy").stdout
+      svg.lines().filter(line => line.starts_with("<circle")).join("")
+    })
+
+    expect Set.of(drawings).size == 4
+  })
+}
+
 test "a wrong option is refused" with scenarios {
   option = each("--width 2", "--height 0", "--width 1000001", "--grade cruel", "--seed -1")
   with_tool(() => {
@@ -60,7 +72,12 @@ test "save writes each puzzle beside its necklace" with scenarios {
   with_tool(() => {
     saved = run_command("save book/one --count 2 {sample_options}")
     expect saved.exit_code == 0
-    expect saved.stdout.lines().map(line => line.cut(':').0) == ["hard-6x5-7", "hard-6x5-8"]
+    report = [7, 8].map(seed => {
+      svg = read_file("book/one/hard-6x5-{seed}-puzzle.svg") else panic("it wasn't saved")
+      "hard-6x5-{seed}: {svg.count("<circle")} pearls\n"
+    })
+
+    expect saved.stdout == report.join("")
     for seed in [7, 8] {
       for kind in ["puzzle", "necklace"] {
         printed = run_command("{kind} --width 6 --height 5 --grade hard --seed {seed}").stdout
