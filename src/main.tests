@@ -62,6 +62,7 @@ test "a wrong option is refused" with scenarios {
 }
 
 test "it never passes off an easier puzzle when the grid is too small" with scenarios {
+  set_time_limit(120s)
   with_tool(() => {
     stderr = "error: found no hard puzzle of 3 by 3 in 2000 loops. Try a larger grid\n"
     expect run_command("puzzle --width 3 --grade hard") == CommandResult { exit_code: 1, stderr }

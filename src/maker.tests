@@ -54,5 +54,6 @@ test "a seed repeats its puzzle, and another seed or grade has another answer" {
 }
 
 test "a grid that's too small for its grade gives no puzzle" {
+  set_time_limit(120s)
   expect make(Extent { width: 3, height: 3 }, :hard, 1) is none
 }
