@@ -14,13 +14,13 @@ To solve one, draw a single closed string through the centers of squares so that
     tmp/main steps --grade easy --seed 7
     tmp/main save book --count 6 --grade hard --width 14 --height 10
 
-`steps` lists the deductions that solve the puzzle, and `save` writes each puzzle and its necklace to a folder. The default is a medium puzzle of 10 by 10, from a fresh seed. Each picture's caption has the grade, size and seed that make it again.
+`steps` lists the deductions that solve the puzzle, and `save` writes each puzzle and its necklace to a folder. The default is a medium puzzle of 10 by 10, from a fresh seed. Each picture's caption has the grade, size and seed that make it again with the same version of the program, so keep the necklace of any puzzle that you print.
 
-A 15 by 15 puzzle takes about half a second or less, and a hard 20 by 20 about five. Expect around a minute for a hard 30 by 30, a medium 40 by 40 or an easy 70 by 70.
+Depending on the machine, a 15 by 15 puzzle takes up to two seconds, and a hard 20 by 20 from five to twenty. Expect one to three minutes for a hard 30 by 30, a medium 40 by 40 or an easy 70 by 70.
 
 ## Grades
 
-The maker reshapes a random loop until pearls on all of its sites pin it down, and then removes every pearl that it can. Its solver only turns to a harder deduction when the easier ones are stuck, and the hardest that it uses is the grade.
+The maker reshapes a random loop until pearls on all of its sites pin it down, and then removes every pearl that isn't needed to solve it at its grade. Its solver only turns to a harder deduction when the easier ones are stuck, and the hardest that it uses is the grade.
 
 | Grade | Deductions |
 |-|-|
@@ -28,7 +28,7 @@ The maker reshapes a random loop until pearls on all of its sites pin it down, a
 | medium | Patterns: three whites in a row, two blacks that touch, or a black with two whites on its diagonals. Or a guess that's contradicted within 8 pencil marks. |
 | hard | A guess that's contradicted within 40 marks. There's never a guess inside a guess. |
 
-The solver follows a guess outward by easy deductions, nearest first. The guess and every mark after it count, whether or not the contradiction turns out to need them.
+The solver follows a guess outward by easy deductions, nearest first. The guess and every mark after it count, whether or not the contradiction turns out to need them. So the line between medium and hard is rough, and a mirror image of a puzzle can fall on its other side.
 
 ## How sure it is
 
@@ -48,7 +48,7 @@ Checked for every puzzle as it's made, by checks that are proved to let nothing 
 - The answer is one closed loop that never branches or crosses itself, and it satisfies every pearl.
 
 Only tested:
-- A puzzle is found at all, and its seed repeats it.
+- A puzzle is found at all, its seed repeats it, and a run with no seed makes a new one.
 - Each listed step follows from the marks before it, for the reason that it gives, and a hard guess only comes when there's no medium one. A referee that shares no reasoning with the solver (src/referee.tests) replays the steps. It checks the marks of each guess too, but takes their order from the solver.
 - Easy deductions don't solve a medium or hard puzzle, or an easy one that lacks a pearl. The referee works those out by itself. That medium deductions don't solve a hard puzzle, or that a medium or hard one needs each pearl, also rests on the solver's way of following a guess.
 - The solver notices when its marks have finished the loop.

@@ -60,7 +60,7 @@ fn Recipe.necklace_svg(self, solved: Solved) -> Text {
   pictures.necklace_svg(solved.puzzle, solved.answer, @caption())
 }
 
-// A file is named for its whole recipe, so one puzzle never replaces another.
+// A file is named for its whole recipe, so puzzles from different recipes never replace each other.
 fn Recipe.save(self, folder: Path) {
   solved = @make()
   name = "{@grade}-{@extent.width}x{@extent.height}-{@seed}"
