@@ -97,3 +97,18 @@ test "save reports a folder that it can't make, and seeds that run out" with sce
     expect run_command("save book --seed {Int.max_value()} --count 2").exit_code == 2
   })
 }
+
+// What `save` prints for puzzles of these seeds, with these numbers of pearls.
+fn listing(kind: Str, saved: [(Int, Int)]) -> Text {
+  saved.map(((seed, pearls)) => "{kind}-{seed}: {pearls} pearls\n").join("")
+}
+
+test "save skips seed 15, which has the pearls of seed 1" with scenarios {
+  set_time_limit(120s)
+  pearls = [4, 5, 4, 4, 7, 6, 5, 5, 5, 4, 4, 6, 6, 7]
+  stdout = listing("hard-5x5", List.filled_by(14, at => (at + 1, pearls[at])) + [(16, 4)])
+  with_tool(() => {
+    saved = run_command("save book --grade hard --width 5 --height 5 --seed 1 --count 15")
+    expect saved == CommandResult { stdout }
+  })
+}
