@@ -9,6 +9,13 @@ import ./pictures
 import ./solver { Solved }
 import ./walkthrough
 
+// A run never saves the same puzzle twice.
+claim before Recipe.save(_, solved, _) {
+  every Recipe.save(_, earlier, _) returned _ { earlier.puzzle != solved.puzzle }
+}
+
+claim never uses files except [Recipe.save, io.make_folders]
+
 // Makes loop puzzles in which one closed string threads every black and white pearl.
 data Options {
   width: Side = 10,        // squares across
@@ -61,8 +68,9 @@ fn Recipe.necklace_svg(self, solved: Solved) -> Text {
 }
 
 // A file is named for its whole recipe, so puzzles from different recipes never replace each other.
-fn Recipe.save(self, folder: Path) {
-  solved = @make()
+fn Recipe.save(self, solved: Solved, folder: Path) {
+  proved require maker.make(@extent, @grade, @seed) == solved
+
   name = "{@grade}-{@extent.width}x{@extent.height}-{@seed}"
   io.save("{folder}/{name}-necklace.svg", @necklace_svg(solved))
   io.save("{folder}/{name}-puzzle.svg", @puzzle_svg(solved))
@@ -70,8 +78,13 @@ fn Recipe.save(self, folder: Path) {
 }
 
 fn save_batch(first: Recipe, count: Count, folder: Path) {
+  claim if succeeds { Recipe.save.calls.size == count and Recipe.save never failed }
+
   io.make_folders(folder)
-  for offset in 0..count { Recipe { ..first, seed: first.seed + offset }.save(folder) }
+  for offset in 0..count {
+    recipe = Recipe { ..first, seed: first.seed + offset }
+    recipe.save(recipe.make(), folder)
+  }
 }
 
 fn main() -> u8 {
