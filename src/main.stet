@@ -6,6 +6,7 @@ import ./deductions { Grade }
 import ./grid { Extent }
 import ./maker
 import ./pictures
+import ./puzzles { Puzzle }
 import ./solver { Solved }
 import ./walkthrough
 
@@ -34,7 +35,7 @@ type Command =
   | save(folder: cli.File, Batch)  // save puzzles and their necklaces in a folder
 
 data Batch {
-  count: Count = 1,  // how many to make, each from the next seed
+  count: Count = 1,  // how many different puzzles to save, going up through the seeds
 }
 
 Batch is cli.Cli
@@ -77,14 +78,36 @@ fn Recipe.save(self, solved: Solved, folder: Path) {
   Console.print("{name}: {solved.puzzle.pearl_squares().size} pearls")
 }
 
+// A small grid has few puzzles, so a batch gives up after skipping this many seeds in a row.
+const max_skips = 10
+
+spec fn has_saved(puzzle: Puzzle) -> Bool {
+  any Recipe.save(_, solved, _) returned _ { solved.puzzle == puzzle }
+}
+
+// Goes up through the seeds, and skips any whose puzzle it has already saved.
 fn save_batch(first: Recipe, count: Count, folder: Path) {
   claim if succeeds { Recipe.save.calls.size == count and Recipe.save never failed }
 
   io.make_folders(folder)
-  for offset in 0..count {
-    recipe = Recipe { ..first, seed: first.seed + offset }
-    recipe.save(recipe.make(), folder)
+  var saved = Set<Puzzle>(), skips = 0
+  for seed in first.seed..=Int.max_value() {
+    invariant Recipe.save.calls.size == saved.size < count and Recipe.save never failed
+    invariant every puzzle: Puzzle { saved.has(puzzle) == has_saved(puzzle) }
+
+    recipe = Recipe { ..first, seed }
+    solved = recipe.make()
+    if saved.add(solved.puzzle) {
+      recipe.save(solved, folder)
+      if saved.size == count { return }
+      skips = 0
+    } else {
+      skips += 1
+      if skips == max_skips { break }
+    }
   }
+
+  fail error.other("saved {saved.size} of {count}, and then found no new puzzle. Try a larger grid")
 }
 
 fn main() -> u8 {
