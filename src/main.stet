@@ -85,15 +85,38 @@ spec fn has_saved(puzzle: Puzzle) -> Bool {
   any Recipe.save(_, solved, _) returned _ { solved.puzzle == puzzle }
 }
 
+// The first seed that a batch hasn't tried.
+spec fn next_seed(first: Recipe) -> Int { first.seed + maker.make.calls.size }
+
+spec fn has_saved_every_puzzle(first: Recipe, end_seed: Int) -> Bool {
+  every seed in first.seed..end_seed {
+    if maker.make(first.extent, first.grade, seed) is some(solved) { has_saved(solved.puzzle) }
+  }
+}
+
+spec fn has_saved_nothing_from(seed: Int) -> Bool {
+  every Recipe.save(recipe, _, _) returned _ { recipe.seed < seed }
+}
+
 // Goes up through the seeds, and skips any whose puzzle it has already saved.
 fn save_batch(first: Recipe, count: Count, folder: Path) {
   claim if succeeds { Recipe.save.calls.size == count and Recipe.save never failed }
+
+  // Unless a file can't be written, it passes over no new puzzle, and it only gives up at the
+  // largest seed or after ten seeds that it didn't save.
+  claim fails io.Error(_) or has_saved_every_puzzle(first, next_seed(first))
+  claim succeeds
+    or fails io.Error(_)
+    or next_seed(first) > Int.max_value()
+    or (next_seed(first) - 10 >= first.seed and has_saved_nothing_from(next_seed(first) - 10))
 
   io.make_folders(folder)
   var saved = Set<Puzzle>(), skips = 0
   for seed in first.seed..=Int.max_value() {
     invariant Recipe.save.calls.size == saved.size < count and Recipe.save never failed
     invariant every puzzle: Puzzle { saved.has(puzzle) == has_saved(puzzle) }
+    invariant seed == next_seed(first) and has_saved_every_puzzle(first, seed)
+    invariant 0 <= skips <= seed - first.seed and has_saved_nothing_from(seed - skips)
 
     recipe = Recipe { ..first, seed }
     solved = recipe.make()
