@@ -4,7 +4,6 @@
 - **When is a pearl "not needed"?** Taking away every pearl that uniqueness can spare would leave almost no easy puzzles. So a pearl counts as needed if the puzzle can't be solved at its grade without it. A puzzle of any grade may therefore hold a pearl that an expert could do without. Of 40 puzzles of 10 by 10 at each grade, 38 easy, 25 medium and 17 hard ones did.
 - **Is "don't close the loop early" a guess?** It's taken to be a direct deduction, allowed in easy puzzles, since a solver sees it by looking at string that's already drawn. The steps of all 100 easy puzzles of 10 by 10 that were tried use it.
 - **Which marks count toward a guess's length?** All that the solver makes before it meets the contradiction, as README.md says, and not the fewest that would do. A person who picks just the right marks can be quicker: at least 22 of 200 hard puzzles of 10 by 10 could be done with guesses of 8 marks. The count also depends on which way up the puzzle is: turned or mirrored, 37 of 200 medium puzzles can come out hard, and 1 of 200 hard ones medium. Counting the fewest would take a search inside each guess, and would regrade many seeds.
-- **Should a batch go on past a seed that gives no puzzle?** It stops there, and says to try a larger grid, though the next seed may work. About 1 seed in 6 fails for a hard 3 by 5, so `save book --width 3 --height 5 --grade hard --seed 0 --count 10` saves three. Skipping such seeds would fill the batch.
 - **How much of the grid should the loop cover?** Nothing is demanded. On a grid that's 3 wide, up to 1 loop in 7 spans less than half of it: the medium 3 by 15 of seed 0 has two pearls, and uses four rows. That wasn't seen on wider grids. Dropping such loops would change those seeds' puzzles.
 - **Should an old caption always remake its puzzle?** It's only promised within one version, and the caption doesn't name the version. After a change to the solver, `necklace` can draw the answer to another puzzle than the one that was printed, and `save` can replace an earlier puzzle with a different one, both without warning. A version in the caption and the file's name would show that.
 - **Is there a largest grid?** SPEC.md gives none, so `--help` offers sides up to a million, which only keeps arithmetic in range. But a hard 30 by 30 takes minutes, `--width 1000` runs on with no word, and `--width 100000` runs out of memory. A limit or a warning would catch a slip of the finger.
@@ -22,11 +21,11 @@
 
 ## Other rules
 - A side is at least 3 squares, the least that fits a black pearl.
-- If 2,000 loops give no puzzle of the grade, the command says so and exits with 1, and never offers an easier one. That happens to medium and hard on tiny grids, such as 4 by 4, and doesn't mean that no such puzzle exists.
+- If 2,000 loops give no puzzle of the grade, the seed has none. `puzzle`, `necklace` and `steps` say so and exit with 1, and no command offers an easier one. That happens to medium and hard on tiny grids, such as 4 by 4, and doesn't mean that no such puzzle exists.
 - A wrong option exits with 2, and a file that can't be saved with 1.
 - "The rule for one pearl" is all that the rule decides, given the marks in that pearl's square and the four beside it. So the string can't cross a white pearl between two squares that have no room to turn.
 - One seed gives unrelated loops at different grades.
-- `save` goes up through the seeds until it has saved `--count` puzzles. It skips a seed whose puzzle this run has already saved, meaning the same colors in the same squares. A turned or mirrored puzzle is a different one, and files from earlier runs don't count. A skipped seed prints nothing and writes nothing.
-- After 10 skipped seeds in a row, or when skipping has used up the largest seed, `save` gives up and exits with 1. It says how far it got, as in "saved 15 of 30", and suggests a larger grid. A `--count` that would pass the largest seed even with no skips is a wrong option.
+- `save` goes up through the seeds until it has saved `--count` puzzles. It skips a seed that gives no puzzle, and one whose puzzle this run has already saved, meaning the same colors in the same squares. A turned or mirrored puzzle is a different one, and files from earlier runs don't count. A skipped seed prints nothing and writes nothing. `puzzle`, `necklace` and `steps` never skip a seed.
+- After 10 skipped seeds in a row, of either kind, or when skipping has used up the largest seed, `save` gives up and exits with 1. It says how far it got, as in "saved 15 of 30", and suggests a larger grid. A `--count` that would pass the largest seed even with no skips is a wrong option.
 - Each saved puzzle has its own seed in its line, its file names and its captions, and its two files are what `puzzle` and `necklace` print for that seed.
 - `save` names its files `GRADE-WIDTHxHEIGHT-SEED-puzzle.svg` and `…-necklace.svg`, and replaces files that have those names. If it fails partway, what it has saved stays.

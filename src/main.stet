@@ -98,7 +98,7 @@ spec fn has_saved_nothing_from(seed: Int) -> Bool {
   every Recipe.save(recipe, _, _) returned _ { recipe.seed < seed }
 }
 
-// Goes up through the seeds, and skips any whose puzzle it has already saved.
+// Goes up through the seeds, and skips any that has no puzzle, or one that it has already saved.
 fn save_batch(first: Recipe, count: Count, folder: Path) {
   claim if succeeds { Recipe.save.calls.size == count and Recipe.save never failed }
 
@@ -118,10 +118,8 @@ fn save_batch(first: Recipe, count: Count, folder: Path) {
     invariant seed == next_seed(first) and has_saved_every_puzzle(first, seed)
     invariant 0 <= skips <= seed - first.seed and has_saved_nothing_from(seed - skips)
 
-    recipe = Recipe { ..first, seed }
-    solved = recipe.make()
-    if saved.add(solved.puzzle) {
-      recipe.save(solved, folder)
+    if maker.make(first.extent, first.grade, seed) is some(solved) and saved.add(solved.puzzle) {
+      Recipe { ..first, seed }.save(solved, folder)
       if saved.size == count { return }
       skips = 0
     } else {

@@ -12,3 +12,24 @@ options="--grade hard --width 3 --height 5"
 for kind in puzzle necklace; do
   "$PROGRAM" $kind $options --seed 4 | cmp - book/hard-3x5-4-$kind.svg
 done
+
+# The other commands never skip.
+for kind in puzzle necklace steps; do
+  status=0
+  "$PROGRAM" $kind $options --seed 3 > printed 2> said || status=$?
+  [ $status = 1 ]
+  [ ! -s printed ]
+  grep -q 'found no hard puzzle' said
+done
+
+# Both kinds of skip count toward the same ten. Seeds 33 to 43 all have one puzzle, apart from 38,
+# which has none, and 44 has a new one. The two batches run at once, to save time.
+"$PROGRAM" save nine $options --seed 34 --count 2 &
+nine=$!
+status=0
+"$PROGRAM" save ten $options --seed 33 --count 2 2> said || status=$?
+wait $nine
+[ "$(echo nine/*-puzzle.svg)" = 'nine/hard-3x5-34-puzzle.svg nine/hard-3x5-44-puzzle.svg' ]
+[ $status = 1 ]
+[ "$(echo ten/*)" = 'ten/hard-3x5-33-necklace.svg ten/hard-3x5-33-puzzle.svg' ]
+grep -q 'saved 1 of 2.*larger grid' said
