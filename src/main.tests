@@ -61,6 +61,25 @@ test "a wrong option is refused" with scenarios {
   })
 }
 
+// The grid is small the other way, so that this ends soon even if the side is accepted.
+test "a side of 61 is refused" with scenarios {
+  (option, other) = each(("--width", "--height"), ("--height", "--width"))
+  with_tool(() => {
+    refusal = run_command("puzzle --grade easy --seed 1 {option} 61 {other} 3")
+    expect refusal.exit_code == 2 and refusal.stdout == "" and refusal.stderr.contains(option)
+  })
+}
+
+const warning = "pearls: a grid this large may take minutes or much longer\n"
+
+test "a grid of more than 400 squares gets a warning, and is then made" with scenarios {
+  set_time_limit(120s)
+  with_tool(() => {
+    saved = run_command("save book --grade easy --width 7 --height 60 --seed 1 --count 1")
+    expect saved == CommandResult { stdout: "easy-7x60-1: 94 pearls\n", stderr: warning }
+  })
+}
+
 test "it never passes off an easier puzzle when the grid is too small" with scenarios {
   set_time_limit(120s)
   with_tool(() => {
