@@ -17,6 +17,13 @@ claim before Recipe.save(_, solved, _) {
 
 claim never uses files except [Recipe.save, io.make_folders]
 
+// No work starts on a huge grid. A large one has had one warning by then, and any other none.
+claim before maker.make(extent, _, _) { 3 <= extent.width <= 60 and 3 <= extent.height <= 60 }
+
+claim before maker.make(extent, _, _) {
+  io.print_error.calls.size == if extent.width * extent.height > 400 { 1 } else { 0 }
+}
+
 // Makes loop puzzles in which one closed string threads every black and white pearl.
 data Options {
   width: Side = 10,        // squares across
