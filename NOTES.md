@@ -6,7 +6,6 @@
 - **Which marks count toward a guess's length?** All that the solver makes before it meets the contradiction, as README.md says, and not the fewest that would do. A person who picks just the right marks can be quicker: at least 22 of 200 hard puzzles of 10 by 10 could be done with guesses of 8 marks. The count also depends on which way up the puzzle is: turned or mirrored, 37 of 200 medium puzzles can come out hard, and 1 of 200 hard ones medium. Counting the fewest would take a search inside each guess, and would regrade many seeds.
 - **How much of the grid should the loop cover?** Nothing is demanded. On a grid that's 3 wide, up to 1 loop in 7 spans less than half of it: the medium 3 by 15 of seed 0 has two pearls, and uses four rows. That wasn't seen on wider grids. Dropping such loops would change those seeds' puzzles.
 - **Should an old caption always remake its puzzle?** It's only promised within one version, and the caption doesn't name the version. After a change to the solver, `necklace` can draw the answer to another puzzle than the one that was printed, and `save` can replace an earlier puzzle with a different one, both without warning. A version in the caption and the file's name would show that.
-- **Is there a largest grid?** SPEC.md gives none, so `--help` offers sides up to a million, which only keeps arithmetic in range. But a hard 30 by 30 takes minutes, `--width 1000` runs on with no word, and `--width 100000` runs out of memory. A limit or a warning would catch a slip of the finger.
 
 ## Rules that must always hold
 1. My puzzle has an answer, and only one.
@@ -20,7 +19,8 @@
 9. A batch never has the same puzzle twice, and if it succeeds it has exactly as many as I asked for.
 
 ## Other rules
-- A side is at least 3 squares, the least that fits a black pearl.
+- A side is 3 to 60 squares, and anything else is a wrong option. Three is the least that fits a black pearl.
+- For a grid of more than 400 squares, every command first writes one line to standard error, once in a run, saying that a grid this large may take minutes or much longer. It then goes on.
 - If 2,000 loops give no puzzle of the grade, the seed has none. `puzzle`, `necklace` and `steps` say so and exit with 1, and no command offers an easier one. That happens to medium and hard on tiny grids, such as 4 by 4, and doesn't mean that no such puzzle exists.
 - A wrong option exits with 2, and a file that can't be saved with 1.
 - "The rule for one pearl" is all that the rule decides, given the marks in that pearl's square and the four beside it. So the string can't cross a white pearl between two squares that have no room to turn.

@@ -47,8 +47,9 @@ data Batch {
 
 Batch is cli.Cli
 
-// A black pearl needs three squares each way.
-type Side = Int where 3 <= it <= grid.max_side
+// A black pearl needs three squares each way, and a side above 60 is taken for a slip of the
+// finger.
+type Side = Int where 3 <= it <= 60
 type Seed = Int where it >= 0
 type Count = Int where it >= 1
 
@@ -138,12 +139,19 @@ fn save_batch(first: Recipe, count: Count, folder: Path) {
   fail error.other("saved {saved.size} of {count}, and then found no new puzzle. Try a larger grid")
 }
 
+// A grid of more squares than this gets a warning.
+const max_quick_area = 400
+
 fn main() -> u8 {
   options = cli.read<Options>("pearls") catch e { return cli.report(e) }
   recipe = Recipe {
     extent: Extent { width: options.width, height: options.height else options.width },
     grade: options.grade,
     seed: options.seed else Random.below(1_000_000_000),
+  }
+
+  if recipe.extent.area() > max_quick_area {
+    io.print_error("pearls: a grid this large may take minutes or much longer")
   }
 
   match options.command {

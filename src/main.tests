@@ -70,6 +70,19 @@ test "a side of 61 is refused" with scenarios {
   })
 }
 
+test "the limit on a side is in the help, and holds for save too" with scenarios {
+  with_tool(() => {
+    expect run_command("--help").stdout.count("(3 to 60)") == 2
+    for (arguments, option) in [
+      ("puzzle --width 61", "--width"),
+      ("save book --width 10 --height 100000", "--height"),
+    ] {
+      refusal = run_command(arguments)
+      expect refusal.exit_code == 2 and refusal.stdout == "" and refusal.stderr.contains(option)
+    }
+  })
+}
+
 const warning = "pearls: a grid this large may take minutes or much longer\n"
 
 test "a grid of more than 400 squares gets a warning, and is then made" with scenarios {

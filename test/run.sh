@@ -18,3 +18,12 @@ set -- book/*.svg
 for picture in "$@"; do
   [ "$(tail -n 1 "$picture")" = '</svg>' ]
 done
+
+# Each command warns once of 403 squares, which is the least above 400, and none warns of 400.
+for command in puzzle necklace steps 'save large --count 2'; do
+  "$PROGRAM" $command --seed 1 --grade easy --width 13 --height 31 > printed 2> said
+  [ -s printed ]
+  [ "$(cat said)" = 'pearls: a grid this large may take minutes or much longer' ]
+  "$PROGRAM" $command --seed 1 --grade easy --width 20 > printed 2> said
+  [ ! -s said ]
+done
