@@ -32,6 +32,25 @@ test "steps prints that puzzle's deductions" with scenarios {
   })
 }
 
+test "the default puzzle of seed 22 is still the one that was printed" with scenarios {
+  printed = samples.drawn("""
+    .o.o....o.
+    ....oo....
+    x......o..
+    ..xo.....x
+    o...x...o.
+    ..o.x..o.o
+    .....x..o.
+    ....o.....
+    ...x......
+    .........x
+    """)
+  svg = pictures.puzzle_svg(printed, "medium · 10 × 10 · seed 22")
+  with_tool(() => {
+    expect run_command("puzzle --seed 22") == CommandResult { stdout: svg }
+  })
+}
+
 test "a fresh puzzle shows the seed that repeats it" with scenarios {
   with_tool(() => {
     fresh = run_command("puzzle")
