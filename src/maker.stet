@@ -23,9 +23,14 @@ pub fn make(extent: Extent, grade: Grade, seed: Int) -> Solved? {
   claim if result is some(made) { solver.solve(made.puzzle, grade) == made }
   claim if result is some(made) { needs_every_pearl(made.puzzle, grade) }
 
+  // Giving up any sooner could lose a puzzle that someone has printed.
+  claim if result is none { string_pearls.calls.size == 2000 }
+
   // Each grade has its own stream, so that one answer doesn't give away another.
   var rng = random.stream(seed, Int(grade))
-  for _ in 0..max_loops {
+  for tried in 0..max_loops {
+    invariant string_pearls.calls.size == tried
+
     full = string_pearls(extent, grade, edit rng) else continue
     thinned = thin(full, grade, edit rng)
     if thinned.grade() == grade { return thinned }

@@ -49,3 +49,16 @@ hard   15  3                   0   5 fca53ec8a2344ed7
 hard   60  4                   0   1 ab535b6599a3b653
 hard    7  7           999999990  10 b74b7e04dfc462a7
 hard    7  7 9223372036854775798  10 cefaf9b0f0db7557
+
+# Some edits change only one puzzle in hundreds. These depend on the pattern of two blacks,
+medium 10 10                 610   1 47a1639e301ab339
+medium 10 10                 624   1 a6bced71097a4036
+# on the order of the deductions at one square,
+medium 15 15                 240   1 91e69abd5646591e
+# on a guess of exactly 40 marks,
+hard    7  7                 193   1 1d919df03c2d184b
+hard    7  7                 466   1 c593c47f4183b7ab
+hard   10 10                 141   1 d97ad678c91c2f9e
+# and on which of two equally long guesses is used.
+hard   10 10                 260   1 620b47608e607329
+hard   12 12                 187   1 545e3d98877b0b46
