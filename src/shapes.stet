@@ -28,7 +28,9 @@ pub fn Shape.reshape(edit self, near: [Square], tries: Size, edit rng: Rng) {
     before = @worth_around(tile)
     @flip(tile)
     loss = before - @worth_around(tile)
-    if loss > 0 and not rng.chance(0.5.powi(loss)) { @flip(tile) }
+
+    // Stet promises the same results in later releases for `float`, but not for `chance`.
+    if loss > 0 and rng.float() >= 0.5.powi(loss) { @flip(tile) }
   }
 }
 
