@@ -1,11 +1,7 @@
 # Notes
 
 ## Open questions
-- **When is a pearl "not needed"?** Taking away every pearl that uniqueness can spare would leave almost no easy puzzles. So a pearl counts as needed if the puzzle can't be solved at its grade without it. A puzzle of any grade may therefore hold a pearl that an expert could do without. Of 40 puzzles of 10 by 10 at each grade, 38 easy, 25 medium and 17 hard ones did.
-- **Is "don't close the loop early" a guess?** It's taken to be a direct deduction, allowed in easy puzzles, since a solver sees it by looking at string that's already drawn. The steps of all 100 easy puzzles of 10 by 10 that were tried use it.
-- **Which marks count toward a guess's length?** All that the solver makes before it meets the contradiction, as README.md says, and not the fewest that would do. A person who picks just the right marks can be quicker: at least 22 of 200 hard puzzles of 10 by 10 could be done with guesses of 8 marks. The count also depends on which way up the puzzle is: turned or mirrored, 37 of 200 medium puzzles can come out hard, and 1 of 200 hard ones medium. Counting the fewest would take a search inside each guess, and would regrade many seeds.
-- **How much of the grid should the loop cover?** Nothing is demanded. On a grid that's 3 wide, up to 1 loop in 7 spans less than half of it: the medium 3 by 15 of seed 0 has two pearls, and uses four rows. That wasn't seen on wider grids. Dropping such loops would change those seeds' puzzles.
-- **Should an old caption always remake its puzzle?** It's only promised within one version, and the caption doesn't name the version. After a change to the solver, `necklace` can draw the answer to another puzzle than the one that was printed, and `save` can replace an earlier puzzle with a different one, both without warning. A version in the caption and the file's name would show that.
+None.
 
 ## Rules that must always hold
 1. My puzzle has an answer, and only one.
@@ -13,17 +9,21 @@
 3. The string goes straight through each white pearl and turns in at least one square beside it. It turns on each black pearl and goes straight through both squares beside it.
 4. The grade is that of the hardest deduction used, and I get the grade that I asked for. A harder deduction is only used when the easier ones are stuck.
 5. An easy puzzle never makes me follow a guess to a contradiction.
-6. Every pearl is needed.
+6. Every pearl is needed, meaning that the puzzle can't be solved at its grade without it.
 7. The pictures show my puzzle: the whole grid, each pearl in its square and its color, and the necklace along the answer.
 8. Each listed step follows from the ones before it, at the place and for the reason that it gives.
 9. A batch never has the same puzzle twice, and if it succeeds it has exactly as many as I asked for.
+10. A caption always remakes its puzzle and its answer, in this version and every later one. A grade, a size and a seed give the same pearls and the same answer for good, so captions and file names have no version.
 
 ## Other rules
-- A side is 3 to 60 squares, and anything else is a wrong option. Three is the least that fits a black pearl.
+- A side is 3 to 60 squares, and anything else is a wrong option. Three is the least that fits a black pearl. The limit also holds for a caption that was printed before there was one.
 - For a grid of more than 400 squares, every command first writes one line to standard error, once in a run, saying that a grid this large may take minutes or much longer. It then goes on.
 - If 2,000 loops give no puzzle of the grade, the seed has none. `puzzle`, `necklace` and `steps` say so and exit with 1, and no command offers an easier one. That happens to medium and hard on tiny grids, such as 4 by 4, and doesn't mean that no such puzzle exists.
 - A wrong option exits with 2, and a file that can't be saved with 1.
 - "The rule for one pearl" is all that the rule decides, given the marks in that pearl's square and the four beside it. So the string can't cross a white pearl between two squares that have no room to turn.
+- Not closing the loop early is an easy deduction, and not a guess.
+- A guess's length counts every mark that the solver makes, with the puzzle the way up that it's printed.
+- A loop needn't cover any set share of the grid.
 - One seed gives unrelated loops at different grades.
 - `save` goes up through the seeds until it has saved `--count` puzzles. It skips a seed that gives no puzzle, and one whose puzzle this run has already saved, meaning the same colors in the same squares. A turned or mirrored puzzle is a different one, and files from earlier runs don't count. A skipped seed prints nothing and writes nothing. `puzzle`, `necklace` and `steps` never skip a seed.
 - After 10 skipped seeds in a row, of either kind, or when skipping has used up the largest seed, `save` gives up and exits with 1. It says how far it got, as in "saved 15 of 30", and suggests a larger grid. A `--count` that would pass the largest seed even with no skips is a wrong option.

@@ -14,9 +14,11 @@ To solve one, draw a single closed string through the centers of squares so that
     tmp/main steps --grade easy --seed 7
     tmp/main save book --count 6 --grade hard --width 14 --height 10
 
-`steps` lists the deductions that solve the puzzle, and `save` writes each puzzle and its necklace to a folder. The default is a medium puzzle of 10 by 10, from a fresh seed. Each picture's caption has the grade, size and seed that make it again with the same version of the program, so keep the necklace of any puzzle that you print.
+`steps` lists the deductions that solve the puzzle, and `save` writes each puzzle and its necklace to a folder. The default is a medium puzzle of 10 by 10, from a fresh seed. Each picture's caption has the grade, size and seed that make it again, in this version and every later one, so you can come back for the necklace of any puzzle that you've printed.
 
-Depending on the machine, a 15 by 15 puzzle takes up to two seconds, and a hard 20 by 20 from five to twenty. Expect one to three minutes for a hard 30 by 30, a medium 40 by 40 or an easy 70 by 70.
+`save` goes up through the seeds until it has `--count` different puzzles, and skips a seed that gives a repeat or no puzzle. A small grid can run out: after 10 skips in a row, `save` keeps what it has, says how far it got and exits with 1.
+
+A side is 3 to 60 squares, and a grid of more than 400 squares gets a warning that it may be slow. Depending on the machine, a 15 by 15 puzzle takes up to a few seconds, and a hard 20 by 20 from five to twenty. Expect one to four minutes for a hard 30 by 30, a medium 40 by 40 or an easy 60 by 60, and much longer beyond those.
 
 ## Grades
 
@@ -44,16 +46,23 @@ Proved of the solver, on any puzzle, against the easy rules and patterns as src/
 - A medium guess is contradicted within 8 marks, and a hard one within 40, by the solver's own count. That the count is right is only tested.
 - It only gives up at medium or hard when no pattern is left, and it has tried both guesses on every open link with that grade's limit. That it follows each guess all the way to the limit is only tested.
 
+Proved of the commands:
+- A run never saves the same puzzle twice, and each one that it saves is the maker's for that grade, size and seed.
+- A batch that succeeds has saved exactly the number that it was given.
+- Unless a file can't be written, a batch passes over no new puzzle, and only gives up at the largest seed or after 10 skips in a row. That it goes no further than 10 is only tested.
+- No puzzle is started with a side outside 3 to 60. Before one of more than 400 squares, the run has printed one warning, and before any other, none. The warning's words are only tested.
+
 Checked for every puzzle as it's made, by checks that are proved to let nothing wrong through:
 - The answer is one closed loop that never branches or crosses itself, and it satisfies every pearl.
 
 Only tested:
-- A puzzle is found at all, its seed repeats it, and a run with no seed makes a new one.
+- A puzzle is found at all, and a run with no seed makes a new one.
+- A caption still gives the same pearls and answer. About 1,800 puzzles are on record, at every grade, on square and oblong grids (test/captions.txt and src/captions.tests). An edit that changes only a rare seed could still get past them, so treat any edit to the maker, the loop's growth or the solver with suspicion, and run `slow/captions.sh` after it, which checks the largest grids.
 - Each listed step follows from the marks before it, for the reason that it gives, and a hard guess only comes when there's no medium one. A referee that shares no reasoning with the solver (src/referee.tests) replays the steps. It checks the marks of each guess too, but takes their order from the solver.
 - Easy deductions don't solve a medium or hard puzzle, or an easy one that lacks a pearl. The referee works those out by itself. That medium deductions don't solve a hard puzzle, or that a medium or hard one needs each pearl, also rests on the solver's way of following a guess.
 - The solver notices when its marks have finished the loop.
 - `steps` gives each deduction's row, column, direction and reason.
 - The pictures show each pearl in its square and its color, the necklace's thread along the answer, and the grid and caption within the page. A small SVG viewer (src/viewer.tests) judges that, and not a browser. It leaves out the beads on the thread, and estimates the width of text.
-- The command line, and the files that it saves.
+- Reading the command line, the exit codes and messages, and the names and contents of the saved files.
 
 The tests also compare small puzzles with a search through every possible loop.
