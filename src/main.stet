@@ -5,9 +5,8 @@ import io
 import ./deductions { Grade }
 import ./grid { Extent }
 import ./maker
-import ./pictures
 import ./puzzles { Puzzle }
-import ./solver { Solved }
+import ./recipes { Recipe, Seed, max_skips }
 import ./walkthrough
 
 // A run never saves the same puzzle twice.
@@ -50,44 +49,7 @@ Batch is cli.Cli
 // A black pearl needs three squares each way, and a side above 60 is taken for a slip of the
 // finger.
 type Side = Int where 3 <= it <= 60
-type Seed = Int where it >= 0
 type Count = Int where it >= 1
-
-// What it takes to make the same puzzle again.
-data Recipe { extent: Extent, grade: Grade, seed: Seed }
-
-fn Recipe.caption(self) -> Text {
-  "{@grade} · {@extent.width} × {@extent.height} · seed {@seed}"
-}
-
-fn Recipe.make(self) -> Solved {
-  claim if succeeds { maker.make(@extent, @grade, @seed) == result }
-
-  maker.make(@extent, @grade, @seed) else fail error.other(
-    "found no {@grade} puzzle of {@extent.width} by {@extent.height} in {maker.max_loops} loops. Try a larger grid"
-  )
-}
-
-fn Recipe.puzzle_svg(self, solved: Solved) -> Text {
-  pictures.puzzle_svg(solved.puzzle, @caption())
-}
-
-fn Recipe.necklace_svg(self, solved: Solved) -> Text {
-  pictures.necklace_svg(solved.puzzle, solved.answer, @caption())
-}
-
-// A file is named for its whole recipe, so puzzles from different recipes never replace each other.
-fn Recipe.save(self, solved: Solved, folder: Path) {
-  proved require maker.make(@extent, @grade, @seed) == solved
-
-  name = "{@grade}-{@extent.width}x{@extent.height}-{@seed}"
-  io.save("{folder}/{name}-necklace.svg", @necklace_svg(solved))
-  io.save("{folder}/{name}-puzzle.svg", @puzzle_svg(solved))
-  Console.print("{name}: {solved.puzzle.pearl_squares().size} pearls")
-}
-
-// A small grid has few puzzles, so a batch gives up after skipping this many seeds in a row.
-const max_skips = 10
 
 spec fn has_saved(puzzle: Puzzle) -> Bool {
   any Recipe.save(_, solved, _) returned _ { solved.puzzle == puzzle }

@@ -1,6 +1,8 @@
 // These tests run the real main on a simulated machine.
 import server/scenarios { CommandResult, read_file, run_command, write_file }
+import ./pictures
 import ./samples
+import ./solver { Solved }
 
 fn with_tool(scene: fn()) { scenarios.run(main, autostart: false, scene) }
 

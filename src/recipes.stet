@@ -1,0 +1,47 @@
+// What it takes to make the same puzzle again, and what's printed or saved for it.
+import error
+import io
+import ./deductions { Grade }
+import ./grid { Extent }
+import ./maker
+import ./pictures
+import ./solver { Solved }
+
+pub type Seed = Int where it >= 0
+
+// A small grid has few puzzles, so a search gives up after skipping this many seeds in a row.
+pub const max_skips = 10
+
+pub data Recipe { extent: Extent, grade: Grade, seed: Seed }
+
+pub fn Recipe.caption(self) -> Text {
+  "{@grade} · {@extent.width} × {@extent.height} · seed {@seed}"
+}
+
+pub fn Recipe.name(self) -> Text { "{@grade}-{@extent.width}x{@extent.height}-{@seed}" }
+
+pub fn Recipe.make(self) -> Solved {
+  claim if succeeds { maker.make(@extent, @grade, @seed) == result }
+
+  maker.make(@extent, @grade, @seed) else fail error.other(
+    "found no {@grade} puzzle of {@extent.width} by {@extent.height} in {maker.max_loops} loops. Try a larger grid"
+  )
+}
+
+pub fn Recipe.puzzle_svg(self, solved: Solved) -> Text {
+  pictures.puzzle_svg(solved.puzzle, @caption())
+}
+
+pub fn Recipe.necklace_svg(self, solved: Solved) -> Text {
+  pictures.necklace_svg(solved.puzzle, solved.answer, @caption())
+}
+
+// A file is named for its whole recipe, so puzzles from different recipes never replace each other.
+pub fn Recipe.save(self, solved: Solved, folder: Path) {
+  proved require maker.make(@extent, @grade, @seed) == solved
+
+  name = @name()
+  io.save("{folder}/{name}-necklace.svg", @necklace_svg(solved))
+  io.save("{folder}/{name}-puzzle.svg", @puzzle_svg(solved))
+  Console.print("{name}: {solved.puzzle.pearl_squares().size} pearls")
+}
