@@ -4,6 +4,7 @@ import ./deductions { Grade }
 import ./grid { Direction, Extent, Square }
 import ./maker
 import ./puzzles { Puzzle }
+import ./sections { Section }
 import ./solver { Solved }
 
 fn way_of(letter: u8) -> Direction {
@@ -50,4 +51,9 @@ pub fn made(width: Int, height: Int, grade: Grade, seed: Int) -> Solved {
 // Marks a walk's links as string.
 pub fn pencil(edit board: Board, x: Int, y: Int, moves: Str) {
   for at, square in walk(x, y, moves) { board.set(square, way_of(moves[at]), :string) }
+}
+
+// Reads sections with spaces between them.
+pub fn asking(words: Str) -> List<Section> {
+  words.words().map(word => Section.read(word) else panic("not a section"))
 }
