@@ -3,11 +3,14 @@ import error
 import ./maker
 import ./puzzles { Puzzle }
 import ./recipes { Recipe, Seed, max_skips }
-import ./sections { Section, total }
+import ./sections { Printable, Section, total }
 import ./solver { Solved }
 
 // `section` is the position of the puzzle's section among the book's.
 pub data Entry { section: Size, recipe: Recipe, solved: Solved }
+  where Printable.of(solved.puzzle.extent()) is not none
+
+pub fn Entry.extent(self) -> Printable { @solved.puzzle.extent() }
 
 // A puzzle's number is one more than its position in `entries`.
 pub type Book { pub readonly entries: List<Entry> }

@@ -1,9 +1,12 @@
 // Short ways for tests to write their examples.
 import ./boards { Board }
+import ./books { Entry }
 import ./deductions { Grade }
 import ./grid { Direction, Extent, Square }
+import ./loops { Loop }
 import ./maker
 import ./puzzles { Puzzle }
+import ./recipes { Recipe }
 import ./sections { Section }
 import ./solver { Solved }
 
@@ -56,4 +59,22 @@ pub fn pencil(edit board: Board, x: Int, y: Int, moves: Str) {
 // Reads sections with spaces between them.
 pub fn asking(words: Str) -> List<Section> {
   words.words().map(word => Section.read(word) else panic("not a section"))
+}
+
+// Stands in for a book without waiting for the maker. Each section repeats one puzzle, whose answer
+// is a small ring in the grid's last corner.
+pub fn mock_entries(words: Str, first_seed: Int = 1) -> List<Entry> {
+  var entries = List<Entry>()
+  for section, asked in asking(words) {
+    Section { grade, extent, count } = asked
+    ring = Loop.of(extent, walk(extent.width - 3, extent.height - 3, "eesswwnn"))
+      else panic("it's a loop")
+    solved = solver.solve(Puzzle.fully_strung(ring), :easy) else panic("it has one answer")
+    for _ in 0..count {
+      recipe = Recipe { extent, grade, seed: first_seed + entries.size }
+      entries.push(Entry { section, recipe, solved })
+    }
+  }
+
+  entries
 }

@@ -1,0 +1,102 @@
+// Decides which page each puzzle and each answer is on. The drawing, the pages that it cites and
+// the printed list all come from this one plan.
+import ./books { Entry }
+import ./layouts { Layout }
+
+// A place for one grid.
+pub data Spot { page: Int, layout: Layout, slot: Size } where slot < layout.capacity()
+
+// The lists are in the order of the entries. `divider` is the page that says "Answers".
+pub data Plan { puzzles: List<Spot>, divider: Int, answers: List<Spot>, page_count: Int }
+
+// Pages 1 and 2 are the two sides of a sheet, and 2 faces 3.
+spec fn shares_sheet(a: Int, b: Int) -> Bool { (a + 1) / 2 == (b + 1) / 2 }
+spec fn faces(a: Int, b: Int) -> Bool { a / 2 == b / 2 }
+
+// Each spot comes after all of those before it, on a page of one layout, so none is used twice.
+spec fn are_in_order(spots: [Spot]) -> Bool {
+  every at, spot in spots {
+    every earlier in spots[..at] {
+      earlier.page < spot.page
+        or (earlier.page == spot.page
+          and earlier.slot < spot.slot
+          and earlier.layout == spot.layout)
+    }
+  }
+}
+
+pub fn Plan.of(entries: [Entry]) -> Plan {
+  claim result.puzzles.size == entries.size and result.answers.size == entries.size
+
+  // No answer shares a sheet with its own puzzle, or faces it.
+  claim every at in 0..entries.size {
+    not shares_sheet(result.puzzles[at].page, result.answers[at].page)
+      and not faces(result.puzzles[at].page, result.answers[at].page)
+  }
+
+  // Each grid has a place of its own, which it fits, in its own part of the book.
+  claim are_in_order(result.puzzles) and are_in_order(result.answers)
+  claim every at, entry in entries {
+    result.puzzles[at].layout == layouts.for_puzzle(entry.extent())
+      and result.answers[at].layout.fits(entry.extent())
+  }
+
+  claim every spot in result.puzzles { 1 < spot.page < result.divider }
+  claim every spot in result.answers { result.divider < spot.page <= result.page_count }
+
+  puzzle_grids = entries.map(entry => Request {
+    layout: layouts.for_puzzle(entry.extent()),
+    group: entry.section,
+  })
+
+  (puzzles, last_puzzle_page) = deal(puzzle_grids, 1)
+  divider = last_puzzle_page + 1
+
+  layout = layouts.for_answers(entries.map(entry => entry.extent()))
+  (answers, page_count) = deal(List.filled(entries.size, Request { layout, group: 0 }), divider)
+  Plan { puzzles, divider, answers, page_count }
+}
+
+// Asks for a spot. Neighbors that make the same request share a page until it's full.
+data Request { layout: Layout, group: Int }
+
+// Fills the pages that follow `prior_page`. Returns a spot for each request, and the last page.
+fn deal(requests: [Request], prior_page: Int) -> (List<Spot>, Int) {
+  claim result.0.size == requests.size and are_in_order(result.0) and result.1 >= prior_page
+  claim every at, spot in result.0 {
+    spot.layout == requests[at].layout and prior_page < spot.page <= result.1
+  }
+
+  var spots = List<Spot>(), page = prior_page, slot = 0
+  for at, request in requests {
+    invariant spots.size == at and are_in_order(spots) and page >= prior_page and slot >= 0
+    invariant if at > 0 { page > prior_page }
+    invariant every done, spot in spots {
+      spot.layout == requests[done].layout
+        and prior_page < spot.page <= page
+        and if spot.page == page { spot.slot <= slot and spot.layout == requests[at - 1].layout }
+    }
+
+    if at > 0 and request == requests[at - 1] and slot + 1 < request.layout.capacity() {
+      slot += 1
+    } else {
+      page += 1
+      slot = 0
+    }
+
+    spots.push(Spot { page, layout: request.layout, slot })
+  }
+
+  (spots, page)
+}
+
+// Lists the puzzles with their pages, for the person who's making the book.
+pub fn Plan.listing(self, entries: [Entry]) -> Text {
+  var text = ""
+  for at, entry in entries {
+    pages = "page {@puzzles[at].page}, answer on page {@answers[at].page}"
+    text.add("{at + 1}. {entry.recipe.name()}: {pages}\n")
+  }
+
+  text + "{@page_count} pages\n"
+}
