@@ -35,15 +35,20 @@ fn page(extent: Extent, caption: Str, paper: Str, ink: Str, drawing: Html) -> Te
   svg.text()
 }
 
+// Returns the path of the lines between the squares, for squares of this side.
+pub fn rulings(extent: Extent, side: Int) -> Text {
+  var path = ""
+  for x in 1..extent.width { path.add("M{x * side} 0v{extent.height * side}") }
+  for y in 1..extent.height { path.add("M0 {y * side}h{extent.width * side}") }
+
+  path
+}
+
 fn grid_lines(extent: Extent, line: Str, frame: Str) -> Html {
   width = extent.width * cell
   height = extent.height * cell
-  var path = ""
-  for x in 1..extent.width { path.add("M{x * cell} 0v{height}") }
-  for y in 1..extent.height { path.add("M0 {y * cell}h{width}") }
-
   """
-    <path d="{path}" fill="none" stroke="{line}"/>
+    <path d="{rulings(extent, cell)}" fill="none" stroke="{line}"/>
     <rect width="{width}" height="{height}" fill="none" stroke="{frame}" stroke-width="2.5"/>
 
     """

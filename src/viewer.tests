@@ -47,6 +47,15 @@ pub fn Color.contrast(self, other: Color) -> F64 {
 
 fn number(text: Str) -> F64 { text.to_float() else panic("not a number: {text}") }
 
+// A picture that's sized for paper has to be drawn in hundredths of a millimeter.
+fn length(text: Str) -> F64 {
+  if text.strip_suffix("mm") is some(digits) {
+    (number(digits) * 100.0).round()
+  } else {
+    number(text)
+  }
+}
+
 fn points(text: Str) -> List<Point> {
   text.words().map(word => number(word)).chunks(2).map(pair => Point { x: pair[0], y: pair[1] })
 }
@@ -93,12 +102,12 @@ pub type Element {
   origin: Point = Point { x: 0.0, y: 0.0 },
   opacity: F64 = 1.0,
   is_drawn: Bool = true,
-  lines: List<(Point, Point)> = [],
+  pub lines: List<(Point, Point)> = [],
 }
 
 const inherited = """
-  fill stroke stroke-width stroke-linecap stroke-dasharray
-  font-family font-size font-style text-anchor
+  fill stroke stroke-width stroke-linecap stroke-linejoin stroke-dasharray
+  font-family font-size font-style font-weight text-anchor
   """
 const own = """
   xmlns viewbox id href transform opacity
@@ -197,8 +206,8 @@ pub fn view(svg: Str) -> Page {
 fn Page.add(edit self, element: Element, parent: Element) {
   match element.name {
     "svg" => {
-      @width = element.number("width")
-      @height = element.number("height")
+      @width = length(element.get("width") else "")
+      @height = length(element.get("height") else "")
       expect element.get("xmlns") == "http://www.w3.org/2000/svg"
       expect element.get("viewbox") == "0 0 {@width} {@height}"
     }

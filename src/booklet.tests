@@ -1,0 +1,81 @@
+import ./books
+import ./loops { Loop }
+import ./model
+import ./reader { Figure, check_page, figures_on, pages_of }
+import ./samples { asking, mock_entries }
+import ./viewer { Page }
+
+fn printed(entries: [Entry], paper: Paper) -> List<Page> {
+  pages = pages_of(html(entries, Plan.of(entries), paper))
+  (width, height) = if paper == :a4 { (210.0, 297.0) } else { (215.9, 279.4) }
+  for at, page in pages {
+    check_page(page, at + 1, (width * 100.0).round(), (height * 100.0).round())
+  }
+
+  pages
+}
+
+// Finds the puzzles before the page that says "Answers", and the answers after it, and checks that
+// they pair up.
+fn check_book(entries: [Entry], paper: Paper) {
+  pages = printed(entries, paper)
+  divider = pages.find_where(page => page.texts[0].1 == "Answers") else panic("there's no divider")
+  expect pages[divider].texts.size == 2 and pages[divider].shapes.is_empty()
+
+  var puzzles = List<(Int, Figure)>(), answers = List<(Int, Figure)>()
+  for at in 1..pages.size {
+    figures = figures_on(pages[at]).map(figure => (at + 1, figure))
+    expect figures.is_empty() == (at == divider)
+    if at < divider { puzzles.extend(figures) } else { answers.extend(figures) }
+  }
+
+  expect puzzles.size == entries.size and answers.size == entries.size
+  for at, entry in entries {
+    ((puzzle_page, puzzle), (answer_page, answer)) = (puzzles[at], answers[at])
+    recipe = entry.recipe
+    caption = "{recipe.grade} · {recipe.extent.width} × {recipe.extent.height} · seed {recipe.seed}"
+    expect puzzle.label == ["{at + 1}", "answer on page {answer_page}", caption]
+    expect answer.label == ["{at + 1}", "puzzle on page {puzzle_page}"]
+    expect answer_page - puzzle_page >= 2
+
+    expect puzzle.puzzle == entry.solved.puzzle and puzzle.string.is_empty()
+    expect answer.puzzle == puzzle.puzzle and model.is_answer(puzzle.puzzle, answer.string)
+    expect Loop.of(puzzle.puzzle.extent(), answer.string) is not none
+    expect puzzle.side >= 700.0 and answer.side >= 300.0
+  }
+}
+
+test "read back from its pages, each answer solves its puzzle, and each cites the other's page" {
+  set_time_limit(120s)
+  book = books.collect(asking("easy:6x5:7 hard:5x6:1 easy:13x3:3 medium:4x10:2"), 1)
+  check_book(book.entries, each(Paper.all))
+}
+
+test "full pages of the largest and the thinnest grids fit, with the longest captions" {
+  set_time_limit(120s)
+  words = each(
+    "medium:12x9:6 medium:12x15:4 medium:15x15:3",
+    "medium:3x9:6 medium:3x15:4 medium:15x3:2 medium:3x3:6",
+    "medium:25x32:4 medium:25x15:2 medium:25x3:2 medium:3x32:4",
+  )
+  check_book(mock_entries(words, Int.max_value() - 20), each(Paper.all))
+}
+
+test "numbers of three digits fit too" {
+  set_time_limit(120s)
+  check_book(mock_entries("easy:3x3:1 ".repeat(100) + "easy:3x3:12"), :a4)
+}
+
+test "a small grid grows to use its room" {
+  pages = printed(mock_entries("easy:3x3:1 easy:3x16:1"), each(Paper.all))
+  expect figures_on(pages[1])[0].side > 2200.0 and figures_on(pages[2])[0].side > 1400.0
+}
+
+test "the file asks for its paper, and for nothing outside itself" {
+  paper = each(Paper.all)
+  entries = mock_entries("easy:3x3:1")
+  text = html(entries, Plan.of(entries), paper).lower_ascii()
+  expect text.starts_with("<!doctype html>") and text.contains(`<meta charset="utf-8">`)
+  expect text.count("@page") == 1 and text.contains("size: {paper.name} portrait; margin: 0")
+  for outside in ["href", "src", "url(", "@import", "<script"] { expect not text.contains(outside) }
+}
