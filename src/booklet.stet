@@ -4,8 +4,7 @@ import ./books { Entry }
 import ./diagrams { diagram, words }
 import ./layouts { Area, Paper, margin, mm }
 import ./plans { Plan, Spot }
-
-const title = "A String of Pearls"
+import ./primer
 
 // The number and the page that it cites meet left of the middle, so the two look centered.
 fn label(number: Int, citation: Str, room: Area) -> Html {
@@ -59,7 +58,7 @@ const style: Html = """
 
 pub fn html(entries: [Entry], plan: Plan, paper: Paper) -> Text {
   var contents = List.filled(plan.page_count, List<Html>())
-  contents[0].push(words(title, :title, :middle, paper.width / 2, 40 * mm))
+  contents[0] = primer.contents(paper)
   contents[plan.divider - 1].push(
     words("Answers", :title, :middle, paper.width / 2, paper.height / 2)
   )
@@ -75,7 +74,7 @@ pub fn html(entries: [Entry], plan: Plan, paper: Paper) -> Text {
     <html lang="en">
     <head>
     <meta charset="utf-8">
-    <title>{title}</title>
+    <title>{primer.title}</title>
     {paper_style(paper)}
     {style}
     </head>

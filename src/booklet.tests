@@ -1,6 +1,7 @@
 import ./books
 import ./loops { Loop }
 import ./model
+import ./puzzles { Pearl }
 import ./reader { Figure, check_page, figures_on, pages_of }
 import ./samples { asking, mock_entries }
 import ./viewer { Page }
@@ -78,4 +79,31 @@ test "the file asks for its paper, and for nothing outside itself" {
   expect text.starts_with("<!doctype html>") and text.contains(`<meta charset="utf-8">`)
   expect text.count("@page") == 1 and text.contains("size: {paper.name} portrait; margin: 0")
   for outside in ["href", "src", "url(", "@import", "<script"] { expect not text.contains(outside) }
+}
+
+test "the first page gives the rules, and a string that obeys a pearl of each color" {
+  first = printed(mock_entries("easy:3x3:1"), each(Paper.all))[0]
+  text = first.texts.map(((_, words)) => words).join(" ")
+  expect text.starts_with("A String of Pearls")
+  for rule in [
+    "one closed string",
+    "every pearl",
+    "never diagonally",
+    "never branches, crosses itself",
+    "straight through a white pearl, and turns in at least one of the two squares beside it",
+    "turns on a black pearl, and goes straight through both squares beside it",
+  ] {
+    expect text.contains(rule)
+  }
+
+  figures = figures_on(first)
+  expect figures.size == 2
+  for at, pearl in [Pearl.white, :black] {
+    Figure { puzzle, string, frame, .. } = figures[at]
+    expect puzzle.pearl_squares().map(square => puzzle.pearl(square)) == [some(pearl)]
+    expect model.is_answer(puzzle, string)
+
+    beside = first.texts.filter(((line, _)) => frame.top < line.place().y < frame.bottom)
+    expect beside.map(((_, words)) => words).join(" ").contains("a {pearl.name} pearl")
+  }
 }
