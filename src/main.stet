@@ -2,11 +2,17 @@
 import cli
 import error
 import io
+import system
+import ./booklet
+import ./books
 import ./deductions { Grade }
 import ./grid { Extent }
+import ./layouts { Paper }
 import ./maker
+import ./plans { Plan }
 import ./puzzles { Puzzle }
 import ./recipes { Recipe, Seed, max_skips }
+import ./sections { Section, max_puzzles }
 import ./walkthrough
 
 // A run never saves the same puzzle twice.
@@ -14,21 +20,30 @@ claim before Recipe.save(_, solved, _) {
   every Recipe.save(_, earlier, _) returned _ { earlier.puzzle != solved.puzzle }
 }
 
-claim never uses files except [Recipe.save, io.make_folders]
+claim never uses files except [Recipe.save, io.make_folders, save_book]
 
-// No work starts on a huge grid. A large one has had one warning by then, and any other none.
+// No work starts on a huge grid. There has been one warning by then if this grid is large, or
+// another in its book, and otherwise none.
 claim before maker.make(extent, _, _) { 3 <= extent.width <= 60 and 3 <= extent.height <= 60 }
 
 claim before maker.make(extent, _, _) {
-  io.print_error.calls.size == if extent.width * extent.height > 400 { 1 } else { 0 }
+  io.print_error.calls.size == if is_large(extent) or has_read_large_section() { 1 } else { 0 }
+}
+
+spec fn is_large(extent: Extent) -> Bool { extent.width * extent.height > 400 }
+
+spec fn has_read_large_section() -> Bool {
+  any read_sections(_, _) returned asked {
+    any section in asked { is_large(section.extent) }
+  }
 }
 
 // Makes loop puzzles in which one closed string threads every black and white pearl.
 data Options {
-  width: Side = 10,        // squares across
-  height: Side?,           // squares down, if that differs from the width
-  grade: Grade = :medium,  // how hard the deductions are
-  seed: Seed?,             // repeats a puzzle. Without it, each run makes a new one
+  width: Side?,   // squares across, 10 by default. Not for a book
+  height: Side?,  // squares down, if that differs from the width. Not for a book
+  grade: Grade?,  // how hard the deductions are, medium by default. Not for a book
+  seed: Seed?,    // repeats a puzzle. Without it, each run makes a new one
   command: Command,
 }
 
@@ -39,12 +54,23 @@ type Command =
   | necklace                       // print its answer as SVG
   | steps                          // print the deductions that solve it
   | save(folder: cli.File, Batch)  // save puzzles and their necklaces in a folder
+  // save a booklet to print, as HTML. A section is GRADE:WIDTHxHEIGHT:COUNT
+  | book(file: cli.File, section: SectionWords, Printing)
 
 data Batch {
   count: Count = 1,  // how many different puzzles to save, going up through the seeds
 }
 
 Batch is cli.Cli
+
+// The sections are read later, since a refusal has to quote the one that's wrong.
+type SectionWords = List<Text> where it.size > 0
+
+data Printing {
+  paper: Paper = :a4,  // the size of the pages
+}
+
+Printing is cli.Cli { paper as "--paper" }
 
 // A black pearl needs three squares each way, and a side above 60 is taken for a slip of the
 // finger.
@@ -101,20 +127,76 @@ fn save_batch(first: Recipe, count: Count, folder: Path) {
   fail error.other("saved {saved.size} of {count}, and then found no new puzzle. Try a larger grid")
 }
 
+fn wrong_option(message: LogLine) -> cli.Error { cli.invalid("pearls", message) }
+
+fn read_sections(words: SectionWords, first: Seed) -> List<Section> {
+  claim if succeeds {
+    result.size == words.size and result.sum(section => section.count) <= 500
+  }
+
+  var asked = List<Section>()
+  for word in words {
+    asked.push(
+      Section.read(word) else fail wrong_option(
+        "section \"{system.unquoted_line(word)}\" has to be GRADE:WIDTHxHEIGHT:COUNT, with a grade of easy, medium or hard, a width of 3 to 25, a height of 3 to 32 and a count of 1 to {max_puzzles}"
+      )
+    )
+  }
+
+  count = sections.total(asked)
+  if count > max_puzzles {
+    fail wrong_option("a book holds at most {max_puzzles} puzzles, and this one has {count}")
+  }
+
+  if first.checked_add(count - 1) is none {
+    fail wrong_option("the book goes past the largest seed")
+  }
+
+  asked
+}
+
+fn save_book(asked: [Section], first: Seed, paper: Paper, file: Path) {
+  // The one write is of a whole book, and nothing is printed until it has succeeded.
+  claim never uses files except [io.save]
+  claim io.save.calls.size <= 1
+  claim before io.save(_, _, _) { books.collect returned _ }
+  claim before io.write_stdout(_) { io.save returned _ }
+
+  if asked.any(section => section.extent.area() > max_quick_area) { warn_of_large_grid() }
+  book = books.collect(asked, first)
+  plan = Plan.of(book.entries)
+  io.save(file, booklet.html(book.entries, plan, paper))
+  io.write_stdout(plan.listing(book.entries))
+}
+
 // A grid of more squares than this gets a warning.
 const max_quick_area = 400
 
+fn warn_of_large_grid() {
+  io.print_error("pearls: a grid this large may take minutes or much longer")
+}
+
+// Names an option that was given, of those that a book's sections stand in for.
+fn Options.grid_option(self) -> Str? {
+  if @width is not none { return "--width" }
+  if @height is not none { return "--height" }
+  if @grade is not none { "--grade" } else { none }
+}
+
 fn main() -> u8 {
   options = cli.read<Options>("pearls") catch e { return cli.report(e) }
+  if options.command is :book(_, _, _) and options.grid_option() is some(option) {
+    return cli.report(wrong_option("book doesn't take {option}, since each section has its own"))
+  }
+
+  width = options.width else 10
   recipe = Recipe {
-    extent: Extent { width: options.width, height: options.height else options.width },
-    grade: options.grade,
+    extent: Extent { width, height: options.height else width },
+    grade: options.grade else :medium,
     seed: options.seed else Random.below(1_000_000_000),
   }
 
-  if recipe.extent.area() > max_quick_area {
-    io.print_error("pearls: a grid this large may take minutes or much longer")
-  }
+  if recipe.extent.area() > max_quick_area { warn_of_large_grid() }
 
   match options.command {
     :puzzle => io.write_stdout(recipe.puzzle_svg(recipe.make()))
@@ -122,10 +204,14 @@ fn main() -> u8 {
     :steps => io.write_stdout(walkthrough.explain(recipe.make(), recipe.caption()))
     :save(folder, batch) => {
       if recipe.seed.checked_add(batch.count - 1) is none {
-        return cli.report(cli.invalid("pearls", "--count goes past the largest seed"))
+        return cli.report(wrong_option("--count goes past the largest seed"))
       }
 
       save_batch(recipe, batch.count, folder.path())
+    }
+    :book(file, words, printing) => {
+      asked = read_sections(words, recipe.seed) catch e { return cli.report(e) }
+      save_book(asked, recipe.seed, printing.paper, file.path())
     }
   }
 

@@ -1,6 +1,7 @@
 // These tests run the real main on a simulated machine.
 import server/scenarios { CommandResult, read_file, run_command, write_file }
 import ./pictures
+import ./reader
 import ./samples
 import ./solver { Solved }
 
@@ -232,3 +233,176 @@ test "a batch may use the largest seed, and gives up there" with scenarios {
 
 // Seeds 116 to 125 are repeats, and 126 would be new.
 test "a batch gives up after exactly ten skips" with scenarios { check_batch(:easy, 3, 3, 96, 14) }
+
+test "book lists its puzzles with their pages" with scenarios {
+  set_time_limit(120s)
+  stdout = """
+    1. easy-7x7-1: page 2, answer on page 8
+    2. easy-7x7-2: page 2, answer on page 8
+    3. easy-7x7-3: page 2, answer on page 8
+    4. easy-7x7-4: page 2, answer on page 8
+    5. easy-7x7-5: page 2, answer on page 8
+    6. easy-7x7-6: page 2, answer on page 8
+    7. easy-7x7-7: page 3, answer on page 8
+    8. medium-10x10-8: page 4, answer on page 8
+    9. medium-10x10-9: page 4, answer on page 8
+    10. medium-10x10-10: page 4, answer on page 8
+    11. medium-10x10-11: page 4, answer on page 8
+    12. medium-10x10-12: page 5, answer on page 8
+    13. hard-8x8-13: page 6, answer on page 9
+    9 pages
+
+    """
+  with_tool(() => {
+    made = run_command("book gift.html easy:7x7:7 medium:10x10:5 hard:8x8:1 --seed 1")
+    expect made == CommandResult { stdout }
+  })
+}
+
+test "each section of a book has the layout that fits it" with scenarios {
+  set_time_limit(120s)
+  stdout = """
+    1. easy-12x9-40: page 2, answer on page 9
+    2. easy-12x9-41: page 2, answer on page 9
+    3. easy-12x9-42: page 2, answer on page 9
+    4. easy-12x9-43: page 2, answer on page 9
+    5. easy-12x9-44: page 2, answer on page 10
+    6. easy-13x9-45: page 3, answer on page 10
+    7. easy-13x9-46: page 3, answer on page 10
+    8. easy-13x9-47: page 4, answer on page 10
+    9. easy-12x15-48: page 5, answer on page 11
+    10. easy-12x15-49: page 5, answer on page 11
+    11. easy-12x15-50: page 5, answer on page 11
+    12. easy-4x16-51: page 6, answer on page 11
+    13. easy-4x16-52: page 7, answer on page 12
+    12 pages
+
+    """
+  with_tool(() => {
+    made = run_command(
+      "book gift.html easy:12x9:5 easy:13x9:3 easy:12x15:3 easy:4x16:2 --seed 40 --paper letter"
+    )
+    expect made == CommandResult { stdout }
+  })
+}
+
+test "book skips seed 15, which has the pearls of a puzzle two sections back" with scenarios {
+  set_time_limit(120s)
+  stdout = """
+    1. hard-5x5-1: page 2, answer on page 7
+    2. hard-5x5-2: page 2, answer on page 7
+    3. easy-5x5-3: page 3, answer on page 7
+    4. easy-5x5-4: page 3, answer on page 7
+    5. easy-5x5-5: page 3, answer on page 7
+    6. easy-5x5-6: page 3, answer on page 7
+    7. easy-5x5-7: page 3, answer on page 7
+    8. easy-5x5-8: page 3, answer on page 7
+    9. easy-5x5-9: page 4, answer on page 7
+    10. easy-5x5-10: page 4, answer on page 7
+    11. easy-5x5-11: page 4, answer on page 7
+    12. easy-5x5-12: page 4, answer on page 7
+    13. easy-5x5-13: page 4, answer on page 8
+    14. easy-5x5-14: page 4, answer on page 8
+    15. hard-5x5-16: page 5, answer on page 8
+    8 pages
+
+    """
+  with_tool(() => {
+    made = run_command("book gift.html hard:5x5:2 easy:5x5:12 hard:5x5:1 --seed 1")
+    expect made == CommandResult { stdout }
+  })
+}
+
+test "a large grid in any section of a book gets the warning" with scenarios {
+  set_time_limit(120s)
+  stdout = """
+    1. easy-6x6-5: page 2, answer on page 5
+    2. easy-25x17-6: page 3, answer on page 5
+    5 pages
+
+    """
+  with_tool(() => {
+    made = run_command("book gift.html easy:6x6:1 easy:25x17:1 --seed 5")
+    expect made == CommandResult { stdout, stderr: warning }
+  })
+}
+
+test "book replaces its file with the book that was asked for, on either paper" with scenarios {
+  (option, paper) = each(("", Paper.a4), (" --paper a4", :a4), (" --paper letter", :letter))
+  entries = books.collect(samples.asking("easy:5x4:2 hard:6x5:1"), 5).entries
+  with_tool(() => {
+    write_file("gift.html", "an older and much longer book ".repeat(1000))
+    expect run_command("book gift.html easy:5x4:2 hard:6x5:1 --seed 5{option}").exit_code == 0
+    expect read_file("gift.html") == booklet.html(entries, Plan.of(entries), paper)
+  })
+}
+
+fn saved_puzzles(file: Str) -> List<reader.Figure> {
+  reader.figures_on(reader.pages_of(read_file(file) else panic("it wasn't saved"))[1])
+}
+
+test "a fresh book is new, and each of its captions remakes the puzzle below it" with scenarios {
+  with_tool(() => {
+    for file in ["one.html", "two.html"] {
+      expect run_command("book {file} easy:7x6:2").exit_code == 0
+    }
+
+    figures = saved_puzzles("one.html") + saved_puzzles("two.html")
+    expect Set.of(figures.map(figure => figure.puzzle)).size == 4
+    for figure in figures {
+      caption = figure.label[2]
+      [grade, _, width, _, height, _, _, seed] = caption.words().list() else panic("not a caption")
+      remade = run_command("puzzle --grade {grade} --width {width} --height {height} --seed {seed}")
+      expect remade.stdout == pictures.puzzle_svg(figure.puzzle, caption)
+    }
+  })
+}
+
+fn files_on_disk() -> Map<Text, List<u8>> { scenarios.main_host().edit_disk(disk => disk.files) }
+
+test "a book that gives up says how far it got, and writes nothing" with scenarios {
+  stderr =
+    "error: found 17 of 32, and then no new puzzle for section 2, easy:3x3:30. Try a larger grid\n"
+  has_old_file = each(true, false)
+  with_tool(() => {
+    if has_old_file { write_file("gift.html", "mine") }
+    before = files_on_disk()
+    given_up = run_command("book gift.html easy:5x5:2 easy:3x3:30 --seed 0")
+    expect given_up == CommandResult { exit_code: 1, stderr } and files_on_disk() == before
+  })
+}
+
+test "a book that can't be written prints no list" with scenarios {
+  with_tool(() => {
+    failure = run_command("book missing/gift.html easy:5x5:1")
+    expect failure.exit_code == 1 and failure.stdout == ""
+    expect failure.stderr.contains("missing/gift.html")
+  })
+}
+
+test "a wrong option for a book is refused before any work or warning" with scenarios {
+  (arguments, complaint) = each(
+    ("", "SECTION"),
+    ("easy:7x7:2 easy:26x10:1", `"easy:26x10:1"`),
+    ("easy:25x32:1 easy:7x33:1", `"easy:7x33:1"`),
+    ("easy:7x7:0", `"easy:7x7:0"`),
+    ("7x7", `"7x7"`),
+    ("easy:7x7:300 medium:7x7:201", "at most 500"),
+    ("easy:25x32:1 easy:7x7:2 --seed {Int.max_value() - 1}", "largest seed"),
+    ("easy:7x7:2 --paper a5", "--paper"),
+    ("easy:7x7:2 --grade medium", "--grade"),
+    ("easy:7x7:2 --width 10", "--width"),
+    ("easy:7x7:2 --width 30", "--width"),
+    ("easy:7x7:2 --height 10", "--height"),
+    ("easy:7x7:2 --count 2", "--count"),
+  )
+  with_tool(() => {
+    refusal = run_command("book gift.html {arguments}")
+    expect refusal.exit_code == 2 and refusal.stdout == "" and files_on_disk().is_empty()
+    expect refusal.stderr.lines().size == 1 and refusal.stderr.contains(complaint)
+  })
+}
+
+test "a book may have 500 puzzles, and end on the largest seed" {
+  expect read_sections(["easy:7x7:300", "medium:7x7:200"], Int.max_value() - 499).size == 2
+}
