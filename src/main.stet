@@ -159,7 +159,7 @@ fn save_book(asked: [Section], first: Seed, paper: Paper, file: Path) {
   // The one write is of a whole book, and nothing is printed until it has succeeded.
   claim never uses files except [io.save]
   claim io.save.calls.size <= 1
-  claim before io.save(_, _, _) { books.collect returned _ }
+  claim before io.save(path, _, _) { path == file and books.collect returned _ }
   claim before io.write_stdout(_) { io.save returned _ }
 
   if asked.any(section => section.extent.area() > max_quick_area) { warn_of_large_grid() }
