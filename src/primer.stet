@@ -14,7 +14,7 @@ const goal = """
   pearl. It runs from the center of a square to the center of
   the next, across or up and down, but never diagonally. It
   never branches, crosses itself or visits a square twice. It
-  needn't visit the empty squares, and may turn or go straight
+  needn't visit every empty square, and may turn or go straight
   in those that it does.
   """
 
