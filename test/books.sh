@@ -1,0 +1,22 @@
+#!/bin/sh
+# Makes the books that are too slow for the tests in src/.
+set -eu
+
+# The most puzzles and the most pages, with the largest grid at each end and one warning for both.
+"$PROGRAM" book long.html easy:25x32:1 easy:4x16:498 easy:25x32:1 --seed 1 > printed 2> said
+[ "$(cat said)" = 'pearls: a grid this large may take minutes or much longer' ]
+[ "$(head -n 1 printed)" = '1. easy-25x32-1: page 2, answer on page 503' ]
+[ "$(tail -n 2 printed)" = '500. easy-25x32-500: page 501, answer on page 627
+627 pages' ]
+[ "$(grep -c '<svg' long.html)" = 627 ]
+[ "$(tail -n 1 long.html)" = '</html>' ]
+
+# 400 squares get no warning.
+"$PROGRAM" book quiet.html easy:25x16:1 --seed 1 > printed 2> said
+[ ! -s said ]
+
+# Seed 3 has no hard puzzle of 3 by 5. The next section doesn't go back for it.
+"$PROGRAM" book skip.html hard:3x5:1 easy:5x5:1 --seed 3 > printed
+[ "$(cat printed)" = '1. hard-3x5-4: page 2, answer on page 5
+2. easy-5x5-5: page 3, answer on page 5
+5 pages' ]

@@ -1,0 +1,27 @@
+#!/bin/sh
+# Has a real browser print books with every layout, and checks the number and size of the pages.
+set -eu
+
+if ! command -v chromium > /dev/null; then
+  echo "chromium isn't installed" > "$SKIP_FILE"
+  exit 0
+fi
+
+# The size is a pattern for the width and height in points.
+check() {
+  paper=$1 size=$2
+  shift 2
+  pages=$("$PROGRAM" book book.html "$@" --seed 1 --paper "$paper" | sed -n 's/ pages$//p')
+  rm -f book.pdf
+
+  # The browser only opens our own file, and its sandbox doesn't start in a container.
+  timeout 120 chromium --headless --no-sandbox --disable-gpu --disable-background-networking \
+    --user-data-dir="$PWD/profile" --print-to-pdf=book.pdf book.html > browser.log 2>&1
+  [ "$(grep -ac '/MediaBox' book.pdf)" = "$pages" ]
+  [ "$(grep -acE "/MediaBox \[0 0 $size\]" book.pdf)" = "$pages" ]
+}
+
+for sections in 'easy:7x7:7 easy:5x15:4 easy:15x4:2' 'easy:3x32:2 easy:25x3:3'; do
+  check a4 '59[45][.0-9]* 84[12][.0-9]*' $sections
+  check letter '612 792' $sections
+done
