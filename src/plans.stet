@@ -70,7 +70,6 @@ fn deal(requests: [Request], prior_page: Int) -> (List<Spot>, Int) {
   var spots = List<Spot>(), page = prior_page, slot = 0
   for at, request in requests {
     invariant spots.size == at and are_in_order(spots) and page >= prior_page and slot >= 0
-    invariant if at > 0 { page > prior_page }
     invariant every done, spot in spots {
       spot.layout == requests[done].layout
         and prior_page < spot.page <= page
