@@ -1,6 +1,6 @@
 # A String of Pearls
 
-Makes loop puzzles with no numbers in the grid (the kind known as Masyu), prints them as SVG, and draws each answer as a necklace.
+Makes loop puzzles with no numbers in the grid (the kind known as Masyu), prints them as SVG, and draws each answer as a necklace. It also makes booklets that are ready to print.
 
 To solve one, draw a single closed string through the centers of squares so that it threads every pearl, and never branches or crosses itself.
 - It goes straight through a **white** pearl, and turns in at least one of the two squares beside it.
@@ -13,12 +13,30 @@ To solve one, draw a single closed string through the centers of squares so that
     tmp/main necklace --grade easy --seed 7 > necklace.svg
     tmp/main steps --grade easy --seed 7
     tmp/main save book --count 6 --grade hard --width 14 --height 10
+    tmp/main book gift.html easy:7x7:6 hard:12x12:4
 
 `steps` lists the deductions that solve the puzzle, and `save` writes each puzzle and its necklace to a folder. The default is a medium puzzle of 10 by 10, from a fresh seed. Each picture's caption has the grade, size and seed that make it again, in this version and every later one, so you can come back for the necklace of any puzzle that you've printed.
 
 `save` goes up through the seeds until it has `--count` different puzzles, and skips a seed that gives a repeat or no puzzle. A small grid can run out: after 10 skips in a row, `save` keeps what it has, says how far it got and exits with 1.
 
 A side is 3 to 60 squares, and a grid of more than 400 squares gets a warning that it may be slow. Depending on the machine, a 15 by 15 puzzle takes up to a few seconds, and a hard 20 by 20 from five to twenty. Expect one to four minutes for a hard 30 by 30, a medium 40 by 40 or an easy 60 by 60, and much longer beyond those.
+
+## Booklets
+
+`book FILE SECTION...` writes one self-contained HTML file, and lists each puzzle with its page and its answer's. The book has a page of rules, the puzzles, a page that says "Answers", and the answers. Open it in a browser, and print it on both sides at 100%, with the browser's default margins. `--paper` is `a4` (the default) or `letter`.
+
+A section is `GRADE:WIDTHxHEIGHT:COUNT`, so `book` doesn't take `--width`, `--height` or `--grade`. A grid is 3 to 25 wide and 3 to 32 high, and a book holds at most 500 puzzles. Each section starts a new page, and uses the first of these that fits:
+
+| Widest | Highest | Puzzles to a page |
+|-|-|-|
+| 12 | 9 | 6 |
+| 12 | 15 | 4 |
+| 25 | 15 | 2 |
+| 25 | 32 | 1 |
+
+Answers go 12 to a page, or 4 if any side in the book is above 15.
+
+The seeds go up from `--seed`, or from a fresh one, and run on from one section into the next. A book skips and gives up as `save` does, but one that gives up writes nothing. It prints nothing until it's done, which can be long: 500 easy puzzles of 12 by 16 take about a minute, and each hard 25 by 32 about two.
 
 ## Grades
 
@@ -47,10 +65,17 @@ Proved of the solver, on any puzzle, against the easy rules and patterns as src/
 - It only gives up at medium or hard when no pattern is left, and it has tried both guesses on every open link with that grade's limit. That it follows each guess all the way to the limit is only tested.
 
 Proved of the commands:
-- A run never saves the same puzzle twice, and each one that it saves is the maker's for that grade, size and seed.
+- A run of `save` never saves the same puzzle twice, and each one that it saves is the maker's for that grade, size and seed.
 - A batch that succeeds has saved exactly the number that it was given.
 - Unless a file can't be written, a batch passes over no new puzzle, and only gives up at the largest seed or after 10 skips in a row. That it goes no further than 10 is only tested.
-- No puzzle is started with a side outside 3 to 60. Before one of more than 400 squares, the run has printed one warning, and before any other, none. The warning's words are only tested.
+- No puzzle is started with a side outside 3 to 60. Before one of more than 400 squares, or any puzzle of a book that has such a grid, the run has printed one warning, and before any other, none. The warning's words are only tested.
+
+Proved of a book, up to the point where it's drawn:
+- It never repeats a puzzle, and each puzzle and its answer are the maker's for the grade, size and seed that are kept with them. Writing those as a caption is only tested.
+- It has each section's count of puzzles, at that section's grade and size, in the order of the sections, and at most 500 in all. Which seeds it skips, and when it gives up, is only tested.
+- Its plan never puts an answer on the same sheet as its puzzle, or facing it. Each puzzle and each answer has a place of its own, in order, on its own side of the "Answers" page. That the grids are drawn on the planned pages, and cite each other's, is only tested.
+- On either paper, those places don't overlap, and are at least 12 mm from the edge. The frame that's worked out for a grid fills its place one way or the other, with square squares of at least 7 mm for a puzzle and 3 mm for an answer.
+- It's saved at most once, to the file that was named, and only after all of its puzzles were found. Its list is only printed after that.
 
 Checked for every puzzle as it's made, by checks that are proved to let nothing wrong through:
 - The answer is one closed loop that never branches or crosses itself, and it satisfies every pearl.
@@ -63,6 +88,8 @@ Only tested:
 - The solver notices when its marks have finished the loop.
 - `steps` gives each deduction's row, column, direction and reason.
 - The pictures show each pearl in its square and its color, the necklace's thread along the answer, and the grid and caption within the page. A small SVG viewer (src/viewer.tests) judges that, and not a browser. It leaves out the beads on the thread, and estimates the width of text.
+- A book's pages. The tests read them back with the same viewer (src/reader.tests), and check that each numbered answer solves the puzzle of that number, that each cited page is right, and the margins, colors, text sizes and overlaps. The number of grids to a page is compared with pages that are dealt out by hand.
+- A browser prints a book on the right number of pages, of the right size. test/print.sh tries that in Chromium, if it's installed, and no other browser has been tried.
 - Reading the command line, the exit codes and messages, and the names and contents of the saved files.
 
 The tests also compare small puzzles with a search through every possible loop.
