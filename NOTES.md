@@ -1,7 +1,7 @@
 # Notes
 
 ## Open questions
-None.
+- Is it right that `--save-paper` sometimes saves nothing? Without the "Answers" page, the last page of puzzles is next to the first page of answers, and neighboring pages always share a sheet or face each other. So if a puzzle on the one has its answer on the other, leaving the page out would break rule 11. The ticket doesn't lift that rule, so such a book keeps the page, and says nothing about it, since warnings are to be as before. That's so for every book with only one page of answers, and for some with two, such as `easy:7x7:11 easy:6x6:2`.
 
 ## Rules that must always hold
 1. My puzzle has an answer, and only one.
@@ -15,8 +15,9 @@ None.
 9. A batch never has the same puzzle twice, and if it succeeds it has exactly as many as I asked for.
 10. A caption always remakes its puzzle and its answer, in this version and every later one. A grade, a size and a seed give the same pearls and the same answer for good, so captions and file names have no version.
 11. In a book, no answer shares a sheet with its own puzzle, or faces it. It's printed on both sides and stapled on the left, so pages 1 and 2 share a sheet, and 2 faces 3.
-12. In a book, each numbered answer solves the puzzle of that number, and every page that's cited is right.
+12. In a book, each numbered answer solves the puzzle of that number, and every page that's cited or listed is right, with `--save-paper` or without it.
 13. A book never repeats a puzzle, and each caption in it remakes the puzzle that it labels.
+14. Saving paper never makes a book longer, and never changes or moves a puzzle.
 
 ## Other rules
 - A side is 3 to 60 squares, and anything else is a wrong option. Three is the least that fits a black pearl. The limit also holds for a caption that was printed before there was one.
@@ -37,6 +38,7 @@ None.
 - A book that gives up exits with 1, names the section that it couldn't fill, and counts over the whole book, as in "found 17 of 32". It writes nothing, and leaves any old file as it was. A book that succeeds replaces the file, but doesn't make its folder. No failure of `book` prints on standard output.
 - These are wrong options for `book`, refused before any work: no section, a section that's malformed or out of range (the first one is quoted), more than 500 puzzles, a total that would pass the largest seed even with no skips, a paper other than `a4` or `letter`, and `--width`, `--height` or `--grade`, even with its default value.
 - A book's pages are the title and rules, the puzzles, one that says "Answers", and the answers. They count from 1, each shows its number, and each is read across and then down.
+- `--save-paper` leaves out the "Answers" page, unless that would break rule 11. Each answer is then one page earlier, in the same place on its page, and the first page of answers says "Answers" at its foot, beside its number. A book that has to keep the page is exactly as it is without the option. The option takes no value, and is a wrong option for any other command.
 - Each section starts a new page, and uses the first of these that fits: 6 puzzles to a page up to 12 wide and 9 high, 4 up to 12 by 15, 2 up to 25 by 15, or else 1. Each has its number, its caption and the page of its answer.
 - Answers run on across sections, 12 to a page if no side in the book is above 15, and else 4. Each has its number and the page of its puzzle, and shows the string as a plain dark line that passes behind the pearls.
 - A book is black and gray on white, at least 12 mm from the paper's edge, and nothing overlaps. A puzzle's squares are at least 7 mm, an answer's at least 3 mm, and text at least 8 points.
