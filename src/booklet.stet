@@ -59,9 +59,10 @@ const style: Html = """
 pub fn html(entries: [Entry], plan: Plan, paper: Paper) -> Text {
   var contents = List.filled(plan.page_count, List<Html>())
   contents[0] = primer.contents(paper)
-  contents[plan.divider - 1].push(
-    words("Answers", :title, :middle, paper.width / 2, paper.height / 2)
-  )
+  if plan.divider is some(divider) {
+    contents[divider - 1].push(words("Answers", :title, :middle, paper.width / 2, paper.height / 2))
+  }
+
   for at, entry in entries {
     (puzzle, answer) = (plan.puzzles[at], plan.answers[at])
     contents[puzzle.page - 1].push(puzzle_figure(at + 1, entry, puzzle, answer.page, paper))

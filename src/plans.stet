@@ -6,8 +6,9 @@ import ./layouts { Layout }
 // A place for one grid.
 pub data Spot { page: Int, layout: Layout, slot: Size } where slot < layout.capacity()
 
-// The lists are in the order of the entries. `divider` is the page that says "Answers".
-pub data Plan { puzzles: List<Spot>, divider: Int, answers: List<Spot>, page_count: Int }
+// The lists are in the order of the entries. `divider` is the page that only says "Answers",
+// unless that's left out.
+pub data Plan { puzzles: List<Spot>, divider: Int?, answers: List<Spot>, page_count: Int }
 
 // Pages 1 and 2 are the two sides of a sheet, and 2 faces 3.
 spec fn shares_sheet(a: Int, b: Int) -> Bool { (a + 1) / 2 == (b + 1) / 2 }
@@ -25,7 +26,8 @@ spec fn are_in_order(spots: [Spot]) -> Bool {
   }
 }
 
-pub fn Plan.of(entries: [Entry]) -> Plan {
+// With `save_paper`, it leaves out the divider if the book can do without it.
+pub fn Plan.of(entries: [Entry], save_paper: Bool = false) -> Plan {
   claim result.puzzles.size == entries.size and result.answers.size == entries.size
 
   // No answer shares a sheet with its own puzzle, or faces it.
@@ -41,8 +43,16 @@ pub fn Plan.of(entries: [Entry]) -> Plan {
       and result.answers[at].layout.fits(entry.extent())
   }
 
-  claim every spot in result.puzzles { 1 < spot.page < result.divider }
-  claim every spot in result.answers { result.divider < spot.page <= result.page_count }
+  claim every puzzle in result.puzzles {
+    every answer in result.answers { 1 < puzzle.page < answer.page <= result.page_count }
+  }
+
+  // A divider has a page to itself between those parts, and is only left out to save paper.
+  claim save_paper or result.divider is not none
+  claim if result.divider is some(page) {
+    (every spot in result.puzzles { spot.page < page })
+      and (every spot in result.answers { page < spot.page })
+  }
 
   puzzle_grids = entries.map(entry => Request {
     layout: layouts.for_puzzle(entry.extent()),
@@ -54,7 +64,27 @@ pub fn Plan.of(entries: [Entry]) -> Plan {
 
   layout = layouts.for_answers(entries.map(entry => entry.extent()))
   (answers, page_count) = deal(List.filled(entries.size, Request { layout, group: 0 }), divider)
-  Plan { puzzles, divider, answers, page_count }
+  plan = Plan { puzzles, divider, answers, page_count }
+  if save_paper and not plan.needs_divider() { plan.without_divider() } else { plan }
+}
+
+// Neighboring pages always share a sheet or face each other. So the divider has to stay if it's all
+// that lies between a puzzle and its answer.
+fn Plan.needs_divider(self) -> Bool {
+  for at, puzzle in @puzzles {
+    if @answers[at].page == puzzle.page + 2 { return true }
+  }
+
+  false
+}
+
+fn Plan.without_divider(self) -> Plan {
+  Plan {
+    puzzles: @puzzles,
+    divider: none,
+    answers: @answers.map(spot => Spot { ..spot, page: spot.page - 1 }),
+    page_count: @page_count - 1,
+  }
 }
 
 // Asks for a spot. Neighbors that make the same request share a page until it's full.
