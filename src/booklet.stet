@@ -28,9 +28,12 @@ fn answer_figure(number: Int, entry: Entry, spot: Spot, puzzle_page: Int, paper:
 
 fn millimeters(length: Int) -> F64 { F64(length) / F64(mm) }
 
+// The line that a page's number stands on.
+fn foot(paper: Paper) -> Int { paper.height - margin - 1 * mm }
+
 fn page(number: Int, contents: [Html], paper: Paper) -> Html {
   (width, height) = (paper.width, paper.height)
-  footer = words("{number}", :body, :middle, width / 2, height - margin - 1 * mm)
+  footer = words("{number}", :body, :middle, width / 2, foot(paper))
   """
     <section>
     <svg xmlns="http://www.w3.org/2000/svg" width="{millimeters(width)}mm" height="{millimeters(height)}mm" viewBox="0 0 {width} {height}" font-family="Georgia, serif">
@@ -61,6 +64,10 @@ pub fn html(entries: [Entry], plan: Plan, paper: Paper) -> Text {
   contents[0] = primer.contents(paper)
   if plan.divider is some(divider) {
     contents[divider - 1].push(words("Answers", :title, :middle, paper.width / 2, paper.height / 2))
+  } else {
+    // This ends clear of a page number of three digits.
+    sign = words("Answers", :number, :end, paper.width / 2 - 6 * mm, foot(paper))
+    contents[plan.answers[0].page - 1].push(sign)
   }
 
   for at, entry in entries {

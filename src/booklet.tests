@@ -6,28 +6,36 @@ import ./reader { Figure, check_page, figures_on, pages_of }
 import ./samples { asking, mock_entries }
 import ./viewer { Page }
 
-fn printed(entries: [Entry], paper: Paper) -> List<Page> {
-  pages = pages_of(html(entries, Plan.of(entries), paper))
+// `signed` is given for a book that saves paper, and is the page that has to say "Answers" at its
+// foot.
+fn printed(entries: [Entry], paper: Paper, signed: Int? = none) -> List<Page> {
+  pages = pages_of(html(entries, Plan.of(entries, save_paper: signed is not none), paper))
   (width, height) = if paper == :a4 { (210.0, 297.0) } else { (215.9, 279.4) }
   for at, page in pages {
-    check_page(page, at + 1, (width * 100.0).round(), (height * 100.0).round())
+    foot = if signed == at + 1 { "Answers {at + 1}" } else { "{at + 1}" }
+    check_page(page, foot, (width * 100.0).round(), (height * 100.0).round())
   }
 
   pages
 }
 
-// Finds the puzzles before the page that says "Answers", and the answers after it, and checks that
-// they pair up.
-fn check_book(entries: [Entry], paper: Paper) {
-  pages = printed(entries, paper)
-  divider = pages.find_where(page => page.texts[0].1 == "Answers") else panic("there's no divider")
-  expect pages[divider].texts.size == 2 and pages[divider].shapes.is_empty()
+fn says_answers(page: Page) -> Bool { page.texts.any(((_, words)) => words == "Answers") }
+
+// Finds the puzzles before the page that says "Answers", and the answers from there on, and checks
+// that they pair up.
+fn check_book(entries: [Entry], paper: Paper, signed: Int? = none) {
+  pages = printed(entries, paper, signed)
+  expect pages.count(says_answers) == 1
+  turn = pages.find_where(says_answers) else panic("no page says it")
+  if signed is none {
+    expect pages[turn].texts.size == 2 and pages[turn].shapes.is_empty()
+  }
 
   var puzzles = List<(Int, Figure)>(), answers = List<(Int, Figure)>()
   for at in 1..pages.size {
     figures = figures_on(pages[at]).map(figure => (at + 1, figure))
-    expect figures.is_empty() == (at == divider)
-    if at < divider { puzzles.extend(figures) } else { answers.extend(figures) }
+    expect figures.is_empty() == (at == turn and signed is none)
+    if at < turn { puzzles.extend(figures) } else { answers.extend(figures) }
   }
 
   expect puzzles.size == entries.size and answers.size == entries.size
@@ -65,6 +73,27 @@ test "full pages of the largest and the thinnest grids fit, with the longest cap
 test "numbers of three digits fit too" {
   set_time_limit(120s)
   check_book(mock_entries("easy:3x3:1 ".repeat(100) + "easy:3x3:12"), :a4)
+}
+
+test "a book that saves paper says where its answers begin, and cites their new pages" {
+  set_time_limit(120s)
+  book = books.collect(asking("easy:6x5:12 easy:13x3:1"), 1)
+  check_book(book.entries, each(Paper.all), signed: 5)
+}
+
+test "the word at the foot is clear of the largest answers, and of a number of three digits" {
+  set_time_limit(120s)
+  (words, signed) = each(("easy:15x15:13", 9), ("easy:25x32:5", 7), ("easy:3x3:1 ".repeat(98), 100))
+  check_book(mock_entries(words), each(Paper.all), signed)
+}
+
+test "saving paper draws the same rules, puzzles and answers, in the same places" {
+  set_time_limit(120s)
+  (entries, paper) = (mock_entries("easy:5x5:7 easy:3x16:2"), each(Paper.all))
+  (plain, saving) = (printed(entries, paper), printed(entries, paper, signed: 6))
+  expect plain.size == 9 and saving.size == 8 and saving[0] == plain[0]
+  for at in 1..5 { expect saving[at].shapes == plain[at].shapes }
+  for at in 5..8 { expect figures_on(saving[at]) == figures_on(plain[at + 1]) }
 }
 
 test "a small grid grows to use its room" {

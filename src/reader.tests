@@ -125,10 +125,13 @@ pub fn figures_on(page: Page) -> List<Figure> {
   figures.sorted_by(figure => (figure.frame.top, figure.frame.left))
 }
 
-// Checks all that the ticket asks of every page.
-pub fn check_page(page: Page, number: Int, width: F64, height: F64) {
+// Checks all that the ticket asks of every page. `foot` is the words on its lowest line.
+pub fn check_page(page: Page, foot: Str, width: F64, height: F64) {
   expect page.width == width and page.height == height
-  expect page.texts.max_by(((text, _)) => text.place().y)?.1 == "{number}"
+  lowest = page.texts.map(((text, _)) => text.place().y).max()
+  footer = page.texts.filter(((text, _)) => text.place().y == lowest)
+  expect footer.sorted_by(((text, _)) => text.place().x).map(((_, words)) => words).join(" ")
+    == foot
 
   var taken = List<Bounds>()
   for (text, words) in page.texts {
