@@ -68,6 +68,8 @@ type SectionWords = List<Text> where it.size > 0
 
 data Printing {
   paper: Paper = :a4,  // the size of the pages
+  // leave out the "Answers" page, unless a puzzle would then be on the page next to its answer
+  save_paper: Bool,
 }
 
 Printing is cli.Cli { paper as "--paper" }
@@ -155,7 +157,7 @@ fn read_sections(words: SectionWords, first: Seed) -> List<Section> {
   asked
 }
 
-fn save_book(asked: [Section], first: Seed, paper: Paper, file: Path) {
+fn save_book(asked: [Section], first: Seed, printing: Printing, file: Path) {
   // The one write is of a whole book, and nothing is printed until it has succeeded.
   claim never uses files except [io.save]
   claim io.save.calls.size <= 1
@@ -164,8 +166,8 @@ fn save_book(asked: [Section], first: Seed, paper: Paper, file: Path) {
 
   if asked.any(section => section.extent.area() > max_quick_area) { warn_of_large_grid() }
   book = books.collect(asked, first)
-  plan = Plan.of(book.entries)
-  io.save(file, booklet.html(book.entries, plan, paper))
+  plan = Plan.of(book.entries, printing.save_paper)
+  io.save(file, booklet.html(book.entries, plan, printing.paper))
   io.write_stdout(plan.listing(book.entries))
 }
 
@@ -211,7 +213,7 @@ fn main() -> u8 {
     }
     :book(file, words, printing) => {
       asked = read_sections(words, recipe.seed) catch e { return cli.report(e) }
-      save_book(asked, recipe.seed, printing.paper, file.path())
+      save_book(asked, recipe.seed, printing, file.path())
     }
   }
 

@@ -363,11 +363,11 @@ fn files_on_disk() -> Map<Text, List<u8>> { scenarios.main_host().edit_disk(disk
 test "a book that gives up says how far it got, and writes nothing" with scenarios {
   stderr =
     "error: found 17 of 32, and then no new puzzle for section 2, easy:3x3:30. Try a larger grid\n"
-  has_old_file = each(true, false)
+  (has_old_file, option) = (each(true, false), each("", " --save-paper"))
   with_tool(() => {
     if has_old_file { write_file("gift.html", "mine") }
     before = files_on_disk()
-    given_up = run_command("book gift.html easy:5x5:2 easy:3x3:30 --seed 0")
+    given_up = run_command("book gift.html easy:5x5:2 easy:3x3:30 --seed 0{option}")
     expect given_up == CommandResult { exit_code: 1, stderr } and files_on_disk() == before
   })
 }
@@ -390,6 +390,7 @@ test "a wrong option for a book is refused before any work or warning" with scen
     ("easy:7x7:300 medium:7x7:201", "at most 500"),
     ("easy:25x32:1 easy:7x7:2 --seed {Int.max_value() - 1}", "largest seed"),
     ("easy:7x7:2 --paper a5", "--paper"),
+    ("easy:7x7:2 --save-paper=yes", "--save-paper"),
     ("easy:7x7:2 --grade medium", "--grade"),
     ("easy:7x7:2 --width 10", "--width"),
     ("easy:7x7:2 --width 30", "--width"),
@@ -405,4 +406,121 @@ test "a wrong option for a book is refused before any work or warning" with scen
 
 test "a book may have 500 puzzles, and end on the largest seed" {
   expect read_sections(["easy:7x7:300", "medium:7x7:200"], Int.max_value() - 499).size == 2
+}
+
+test "--save-paper moves the answers up, and makes the book a page shorter" with scenarios {
+  set_time_limit(120s)
+  stdout = """
+    1. easy-7x7-1: page 2, answer on page 7
+    2. easy-7x7-2: page 2, answer on page 7
+    3. easy-7x7-3: page 2, answer on page 7
+    4. easy-7x7-4: page 2, answer on page 7
+    5. easy-7x7-5: page 2, answer on page 7
+    6. easy-7x7-6: page 2, answer on page 7
+    7. easy-7x7-7: page 3, answer on page 7
+    8. medium-10x10-8: page 4, answer on page 7
+    9. medium-10x10-9: page 4, answer on page 7
+    10. medium-10x10-10: page 4, answer on page 7
+    11. medium-10x10-11: page 4, answer on page 7
+    12. medium-10x10-12: page 5, answer on page 7
+    13. hard-8x8-13: page 6, answer on page 8
+    8 pages
+
+    """
+  with_tool(() => {
+    made = run_command("book gift.html easy:7x7:7 medium:10x10:5 hard:8x8:1 --seed 1 --save-paper")
+    expect made == CommandResult { stdout }
+  })
+}
+
+test "--save-paper works on letter paper, with every layout" with scenarios {
+  set_time_limit(120s)
+  stdout = """
+    1. easy-12x9-40: page 2, answer on page 8
+    2. easy-12x9-41: page 2, answer on page 8
+    3. easy-12x9-42: page 2, answer on page 8
+    4. easy-12x9-43: page 2, answer on page 8
+    5. easy-12x9-44: page 2, answer on page 9
+    6. easy-13x9-45: page 3, answer on page 9
+    7. easy-13x9-46: page 3, answer on page 9
+    8. easy-13x9-47: page 4, answer on page 9
+    9. easy-12x15-48: page 5, answer on page 10
+    10. easy-12x15-49: page 5, answer on page 10
+    11. easy-12x15-50: page 5, answer on page 10
+    12. easy-4x16-51: page 6, answer on page 10
+    13. easy-4x16-52: page 7, answer on page 11
+    11 pages
+
+    """
+  with_tool(() => {
+    made = run_command(
+      "book gift.html easy:12x9:5 easy:13x9:3 easy:12x15:3 easy:4x16:2 --seed 40 --save-paper --paper letter"
+    )
+    expect made == CommandResult { stdout }
+  })
+}
+
+test "a book only loses its page if that's asked for" with scenarios {
+  set_time_limit(120s)
+  (option, first_answers) = each((" --save-paper", 6), ("", 7))
+  lines = List.filled_by(24, at => {
+    name = "{if at < 12 { "easy-6x6" } else { "medium-7x7" }}-{200 + at}"
+    "{at + 1}. {name}: page {2 + at / 6}, answer on page {first_answers + at / 12}\n"
+  })
+
+  with_tool(() => {
+    made = run_command("book gift.html easy:6x6:12 medium:7x7:12 --seed 200{option}")
+    expect made == CommandResult { stdout: "{lines.join("")}{first_answers + 1} pages\n" }
+  })
+}
+
+test "a large grid gets the same warning with --save-paper" with scenarios {
+  set_time_limit(120s)
+  stdout = """
+    1. easy-8x8-5: page 2, answer on page 4
+    2. easy-8x8-6: page 2, answer on page 4
+    3. easy-8x8-7: page 2, answer on page 4
+    4. easy-8x8-8: page 2, answer on page 4
+    5. easy-8x8-9: page 2, answer on page 5
+    6. easy-8x8-10: page 2, answer on page 5
+    7. easy-25x17-11: page 3, answer on page 5
+    5 pages
+
+    """
+  with_tool(() => {
+    made = run_command("book gift.html easy:8x8:6 easy:25x17:1 --seed 5 --save-paper")
+    expect made == CommandResult { stdout, stderr: warning }
+  })
+}
+
+test "--save-paper saves the shorter book, on either paper" with scenarios {
+  paper = each(Paper.all)
+  entries = books.collect(samples.asking("easy:5x4:4 easy:3x16:1"), 5).entries
+  with_tool(() => {
+    made =
+      run_command("book gift.html --save-paper easy:5x4:4 easy:3x16:1 --seed 5 --paper {paper}")
+    expect made.exit_code == 0 and made.stdout.ends_with("\n5 pages\n")
+    expect read_file("gift.html")
+      == booklet.html(entries, Plan.of(entries, save_paper: true), paper)
+  })
+}
+
+test "--save-paper changes nothing in a book that needs its page" with scenarios {
+  asked = each("easy:5x5:1", "easy:5x5:11 easy:5x4:2")
+  with_tool(() => {
+    plain = run_command("book plain.html {asked} --seed 1")
+    expect plain.exit_code == 0
+    expect run_command("book saving.html {asked} --seed 1 --save-paper") == plain
+    expect read_file("saving.html") == read_file("plain.html")
+  })
+}
+
+test "--save-paper is in book's help, and is a wrong option for any other command" with scenarios {
+  command = each("puzzle", "necklace", "steps", "save out")
+  with_tool(() => {
+    expect run_command("book --help").stdout.contains("--save-paper")
+    refusal = run_command("{command} --seed 1 --save-paper")
+    expect refusal.exit_code == 2 and refusal.stdout == "" and files_on_disk().is_empty()
+    expect refusal.stderr.contains("--save-paper")
+  })
 }
