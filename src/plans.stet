@@ -68,6 +68,30 @@ pub fn Plan.of(entries: [Entry], save_paper: Bool = false) -> Plan {
   if save_paper and not plan.needs_divider() { plan.without_divider() } else { plan }
 }
 
+pub proof fn saving_paper_only_moves_answers_up(entries: [Entry]) {
+  spec plain = Plan.of(entries)
+  spec saving = Plan.of(entries, save_paper: true)
+
+  // It never makes a book longer, and never moves a puzzle.
+  claim saving.page_count <= plain.page_count and saving.puzzles == plain.puzzles
+
+  // It only keeps the divider if an answer that moved up would spoil its puzzle.
+  claim (saving.divider is not none) == any at in 0..entries.size {
+    shares_sheet(plain.puzzles[at].page, plain.answers[at].page - 1)
+      or faces(plain.puzzles[at].page, plain.answers[at].page - 1)
+  }
+
+  // If it keeps the divider, nothing changes. If not, each answer is just one page earlier.
+  claim if saving.divider is not none { saving == plain }
+  claim if saving.divider is none {
+    saving.page_count == plain.page_count - 1 and every at, was in plain.answers {
+      saving.answers[at].page == was.page - 1
+        and saving.answers[at].layout == was.layout
+        and saving.answers[at].slot == was.slot
+    }
+  }
+}
+
 // Neighboring pages always share a sheet or face each other. So the divider has to stay if it's all
 // that lies between a puzzle and its answer.
 fn Plan.needs_divider(self) -> Bool {
