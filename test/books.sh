@@ -11,6 +11,15 @@ set -eu
 [ "$(grep -c '<svg' long.html)" = 627 ]
 [ "$(tail -n 1 long.html)" = '</html>' ]
 
+# The same book, without its "Answers" page.
+"$PROGRAM" book short.html easy:25x32:1 easy:4x16:498 easy:25x32:1 --seed 1 --save-paper \
+  > printed 2> said
+[ "$(cat said)" = 'pearls: a grid this large may take minutes or much longer' ]
+[ "$(head -n 1 printed)" = '1. easy-25x32-1: page 2, answer on page 502' ]
+[ "$(tail -n 2 printed)" = '500. easy-25x32-500: page 501, answer on page 626
+626 pages' ]
+[ "$(grep -c '<svg' short.html)" = 626 ]
+
 # 400 squares get no warning.
 "$PROGRAM" book quiet.html easy:25x16:1 --seed 1 > printed 2> said
 [ ! -s said ]

@@ -21,7 +21,8 @@ check() {
   [ "$(grep -acE "/MediaBox \[0 0 $size\]" book.pdf)" = "$pages" ]
 }
 
-for sections in 'easy:7x7:7 easy:5x15:4 easy:15x4:2' 'easy:3x32:2 easy:25x3:3'; do
+for sections in 'easy:7x7:7 easy:5x15:4 easy:15x4:2' 'easy:3x32:2 easy:25x3:3' \
+  'easy:7x7:13 --save-paper'; do
   check a4 '59[45][.0-9]* 84[12][.0-9]*' $sections
   check letter '612 792' $sections
 done
