@@ -1,7 +1,7 @@
 # Notes
 
 ## Open questions
-- Is it right that `--save-paper` sometimes saves nothing? Without the "Answers" page, the last page of puzzles is next to the first page of answers, and neighboring pages always share a sheet or face each other. So if a puzzle on the one has its answer on the other, leaving the page out would break rule 11. The ticket doesn't lift that rule, so such a book keeps the page, and says nothing about it, since warnings are to be as before. That's so for every book with only one page of answers, and for some with two, such as `easy:7x7:11 easy:6x6:2`.
+- Is it right that `--save-paper` sometimes saves nothing? Without the "Answers" page, the last page of puzzles is next to the first page of answers, and neighboring pages always share a sheet or face each other. So if a puzzle on the one has its answer on the other, leaving the page out would break rule 11. The ticket doesn't lift that rule, so such a book keeps the page, and says nothing about it, since warnings are to be as before. That's so for every book with only one page of answers, and for some others of up to 17 puzzles, such as `easy:7x7:11 easy:6x6:2`.
 
 ## Rules that must always hold
 1. My puzzle has an answer, and only one.

@@ -36,6 +36,8 @@ A section is `GRADE:WIDTHxHEIGHT:COUNT`, so `book` doesn't take `--width`, `--he
 
 Answers go 12 to a page, or 4 if any side in the book is above 15.
 
+`--save-paper` leaves out the "Answers" page. Each answer is then one page earlier, and the first page of answers says "Answers" at its foot. But no answer may face its puzzle or be on the back of it. So if a puzzle on the last page of puzzles has its answer on the first page of answers, the page stays, and the book is just as it is without the option. That's so for any book with only one page of answers, and never for one of 18 puzzles or more.
+
 The seeds go up from `--seed`, or from a fresh one, and run on from one section into the next. A book skips and gives up as `save` does, but one that gives up writes nothing. It prints nothing until it's done, which can be long: 500 easy puzzles of 12 by 16 take about a minute, and each hard 25 by 32 about two.
 
 ## Grades
@@ -73,7 +75,8 @@ Proved of the commands:
 Proved of a book, up to the point where it's drawn:
 - It never repeats a puzzle, and each puzzle and its answer are the maker's for the grade, size and seed that are kept with them. Writing those as a caption is only tested.
 - It has each section's count of puzzles, at that section's grade and size, in the order of the sections, and at most 500 in all. Which seeds it skips, and when it gives up, is only tested.
-- Its plan never puts an answer on the same sheet as its puzzle, or facing it. Each puzzle and each answer has a place of its own, in order, on its own side of the "Answers" page. That the grids are drawn on the planned pages, and cite each other's, is only tested.
+- Its plan never puts an answer on the same sheet as its puzzle, or facing it, whether or not it saves paper. Each puzzle and each answer has a place of its own, in order. The answers start on a later page than the last puzzle, and any "Answers" page lies between the two. That the grids are drawn on the planned pages, and that those are the pages cited and listed, is only tested.
+- Saving paper never makes the plan longer, or moves a puzzle. It drops the "Answers" page and moves each answer up one page, to the same place there, unless an answer would then share a sheet with its puzzle or face it. In that case it changes nothing. That `--save-paper` asks for this plan, and the word at the foot, are only tested.
 - On either paper, those places don't overlap, and are at least 12 mm from the edge. The frame that's worked out for a grid fills its place one way or the other, with square squares of at least 7 mm for a puzzle and 3 mm for an answer.
 - It's saved at most once, to the file that was named, and only after all of its puzzles were found. Its list is only printed after that.
 
