@@ -54,31 +54,40 @@ The solver follows a guess outward by easy deductions, nearest first. The guess 
 
 ## How sure it is
 
-Proved, for every puzzle that's made, against the rules as src/rules.stet states them:
+Proved of every puzzle that's made, by the rules in src/rules.stet:
 - No loop but its answer satisfies all the pearls.
-- It has the size that the maker was asked for, and the hardest deduction listed for it has the grade.
+- It has the size and grade that the maker was asked for. The grade is that of the hardest deduction listed for it.
 - An easy puzzle is solved without trying any guess.
-- Without any one of its pearls, the solver can't finish it at that grade.
+- Take away any one pearl, and the solver can't finish it at that grade. It might still have just one answer.
 
-Proved of the solver, on any puzzle, against the easy rules and patterns as src/stuck.stet states them:
-- It only turns to a pattern or a guess, or gives up, when the rule for one square or one pearl decides no more links. Seeing every loop that would close early is only tested.
-- It only guesses when none of the three patterns is left, and a pattern that it finds has that pattern's pearls at its place.
-- A medium guess is contradicted within 8 marks, and a hard one within 40, by the solver's own count. That the count is right is only tested.
-- It only gives up at medium or hard when no pattern is left, and it has tried both guesses on every open link with that grade's limit. That it follows each guess all the way to the limit is only tested.
+Proved of the solver, on any puzzle, by the easy rules and patterns in src/stuck.stet:
+- It does all that the rule for one square or one pearl allows before it uses a pattern, guesses or gives up. That it also sees every loop that would close early is only tested.
+- It uses up the three patterns before it guesses, and only names a pattern where the pearls really form one.
+- A medium guess is contradicted within 8 marks, and a hard one within 40, by the solver's own count.
+- It only gives up at medium or hard when no pattern is left, and it has guessed both "string" and "no string" at every undecided place.
+
+That it counts a guess's marks rightly, and follows each guess all the way to the limit, is only tested.
 
 Proved of the commands:
-- A run of `save` never saves the same puzzle twice, and each one that it saves is the maker's for that grade, size and seed.
-- A batch that succeeds has saved exactly the number that it was given.
-- Unless a file can't be written, a batch passes over no new puzzle, and only gives up at the largest seed or after 10 skips in a row. That it goes no further than 10 is only tested.
-- No puzzle is started with a side outside 3 to 60. Before one of more than 400 squares, or any puzzle of a book that has such a grid, the run has printed one warning, and before any other, none. The warning's words are only tested.
+- A run of `save` never saves the same puzzle twice, and each is the one that its grade, size and seed make.
+- If `save` succeeds, it has saved exactly `--count` puzzles.
+- Unless a file can't be written, `save` passes over no new puzzle, and only gives up at the largest seed or after 10 skips in a row. That it does stop at 10 is only tested.
+- No work starts on a grid with a side outside 3 to 60.
+- One warning comes before any work on a grid of more than 400 squares, or on a book that has one. Other runs get none.
 
-Proved of a book, up to the point where it's drawn:
-- It never repeats a puzzle, and each puzzle and its answer are the maker's for the grade, size and seed that are kept with them. Writing those as a caption is only tested.
-- It has each section's count of puzzles, at that section's grade and size, in the order of the sections, and at most 500 in all. Which seeds it skips, and when it gives up, is only tested.
-- Its plan never puts an answer on the same sheet as its puzzle, or facing it, whether or not it saves paper. Each puzzle and each answer has a place of its own, in order. The answers start on a later page than the last puzzle, and any "Answers" page lies between the two. That the grids are drawn on the planned pages, and that those are the pages cited and listed, is only tested.
-- Saving paper never makes the plan longer, or moves a puzzle. It drops the "Answers" page and moves each answer up one page, to the same place there, unless an answer would then share a sheet with its puzzle or face it. In that case it changes nothing. That `--save-paper` asks for this plan, and the word at the foot, are only tested.
-- On either paper, those places don't overlap, and are at least 12 mm from the edge. The frame that's worked out for a grid fills its place one way or the other, with square squares of at least 7 mm for a puzzle and 3 mm for an answer.
+Proved of a book:
+- It never repeats a puzzle, and each puzzle and its answer are the ones that their grade, size and seed make.
+- It has the puzzles that each section asks for, in the order of the sections, and at most 500 in all. Which seeds it skips, and when it gives up, is only tested.
 - It's saved at most once, to the file that was named, and only after all of its puzzles were found. Its list is only printed after that.
+
+Proved of the layout that's worked out for a book:
+- No answer shares a sheet with its puzzle or faces it, with `--save-paper` or without.
+- The puzzles come in order, then any "Answers" page, and then the answers in order, starting on a new page.
+- Saving paper never makes a book longer, or moves a puzzle. It drops the "Answers" page and moves each answer up one page. But if an answer would then share a sheet with its puzzle or face it, nothing changes.
+- Each grid has its own share of a page, which overlaps no other and is at least 12 mm from the edge.
+- A grid isn't stretched, and is as large as fits below its label. Its squares are at least 7 mm in a puzzle, and 3 mm in an answer.
+
+These proofs don't cover how your options are read, or what's drawn and written. So it's only tested that the printed book follows this layout, that the pages cited and listed are right, and that the captions, file names and messages are right. The same goes for the size of each paper, and for where the words go on a page.
 
 Checked for every puzzle as it's made, by checks that are proved to let nothing wrong through:
 - The answer is one closed loop that never branches or crosses itself, and it satisfies every pearl.
