@@ -4,6 +4,7 @@ import ./pictures
 import ./reader
 import ./samples
 import ./solver { Solved }
+import ./viewer
 
 fn with_tool(scene: fn()) { scenarios.run(main, autostart: false, scene) }
 
@@ -24,6 +25,13 @@ test "necklace prints that puzzle's answer" with scenarios {
   svg = pictures.necklace_svg(solved.puzzle, solved.answer, "hard · 6 × 5 · seed 7")
   with_tool(() => {
     expect run_command("necklace {sample_options}") == CommandResult { stdout: svg }
+  })
+}
+
+test "two necklaces in one web page each show their own string" with scenarios {
+  with_tool(() => {
+    svgs = [1, 2].map(seed => run_command("necklace --grade easy --width 6 --seed {seed}").stdout)
+    expect viewer.view_pasted(svgs)[1] == viewer.view(svgs[1])
   })
 }
 

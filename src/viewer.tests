@@ -176,12 +176,33 @@ pub type Page {
 }
 
 pub fn view(svg: Str) -> Page {
-  var page = Page {}, open: List<Element> = [Element {}], defined = Map<Text, Tag>()
+  var defined = Map<Text, Tag>()
+  view_after(svg, edit defined)
+}
+
+// Shows pictures that are pasted into one web page. As in a browser, an id means the first element
+// on that page that has it.
+pub fn view_pasted(svgs: [Text]) -> List<Page> {
+  var pages = List<Page>(), defined = Map<Text, Tag>(), gradients = Map<Text, List<(F64, Color)>>()
+  for svg in svgs {
+    var page = view_after(svg, edit defined)
+    for paint in page.gradients.keys() {
+      page.gradients[paint] = gradients.get_or_insert(paint, page.gradients[paint])
+    }
+
+    pages.push(page)
+  }
+
+  pages
+}
+
+fn view_after(svg: Str, edit defined: Map<Text, Tag>) -> Page {
+  var page = Page {}, open: List<Element> = [Element {}]
   for token in html.tokens(svg) {
     parent = open[open.size - 1]
     match token {
       :start(tag) => {
-        if tag.get("id") is some(id) { defined["#{id}"] = tag }
+        if tag.get("id") is some(id) and not defined.has("#{id}") { defined["#{id}"] = tag }
         var element = parent.child(tag)
         if not tag.is_self_closing { open.push(element) }
         if tag.name == "use" {
