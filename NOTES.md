@@ -18,6 +18,7 @@
 12. In a book, each numbered answer solves the puzzle of that number, and every page that's cited or listed is right, with `--save-paper` or without it.
 13. A book never repeats a puzzle, and each caption in it remakes the puzzle that it labels.
 14. Saving paper never makes a book longer, and never changes or moves a puzzle.
+15. A picture shows its own puzzle and its own answer, whatever other pictures share its page.
 
 ## Other rules
 - A side is 3 to 60 squares, and anything else is a wrong option. Three is the least that fits a black pearl. The limit also holds for a caption that was printed before there was one.

@@ -15,7 +15,7 @@ To solve one, draw a single closed string through the centers of squares so that
     tmp/main save book --count 6 --grade hard --width 14 --height 10
     tmp/main book gift.html easy:7x7:6 hard:12x12:4
 
-`steps` lists the deductions that solve the puzzle, and `save` writes each puzzle and its necklace to a folder. The default is a medium puzzle of 10 by 10, from a fresh seed. Each picture's caption has the grade, size and seed that make it again, in this version and every later one, so you can come back for the necklace of any puzzle that you've printed.
+`steps` lists the deductions that solve the puzzle, and `save` writes each puzzle and its necklace to a folder. The default is a medium puzzle of 10 by 10, from a fresh seed. Each picture's caption has the grade, size and seed that make it again, in this version and every later one, so you can come back for the necklace of any puzzle that you've printed. Any of the pictures can be pasted together into one web page, and each looks as it does alone.
 
 `save` goes up through the seeds until it has `--count` different puzzles, and skips a seed that gives a repeat or no puzzle. A small grid can run out: after 10 skips in a row, `save` keeps what it has, says how far it got and exits with 1.
 
@@ -100,6 +100,7 @@ Only tested:
 - The solver notices when its marks have finished the loop.
 - `steps` gives each deduction's row, column, direction and reason.
 - The pictures show each pearl in its square and its color, the necklace's thread along the answer, and the grid and caption within the page. A small SVG viewer (src/viewer.tests) judges that, and not a browser. It leaves out the beads on the thread, and estimates the width of text.
+- Pictures that share a web page look as they do alone. The same viewer judges that, and test/paste.sh compares the pixels in Chromium, if it's installed.
 - A book's pages. The tests read them back with the same viewer (src/reader.tests), and check that each numbered answer solves the puzzle of that number, that each cited page is right, and the margins, colors, text sizes and overlaps. The number of grids to a page is compared with pages that are dealt out by hand.
 - A browser prints a book on the right number of pages, of the right size. test/print.sh tries that in Chromium, if it's installed, and no other browser has been tried.
 - Reading the command line, the exit codes and messages, and the names and contents of the saved files.

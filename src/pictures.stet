@@ -1,5 +1,6 @@
 // Draws a puzzle for printing, and its answer as a necklace on velvet.
 import markup
+import sha256
 import ./grid { Extent, Square }
 import ./loops { Loop, after, prior }
 import ./puzzles { Puzzle }
@@ -72,19 +73,21 @@ const gold = "#e3b95a"
 const shadow = "#2e0813"
 const corner_radius = 14
 
-const luster: Html = """
-  <defs>
-  <radialGradient id="white" cx="0.42" cy="0.4" r="0.62" fx="0.33" fy="0.28">
-  <stop offset="0.1" stop-color="#ffffff"/><stop offset="0.4" stop-color="#f6eee4"/>
-  <stop offset="0.8" stop-color="#c9b6b4"/><stop offset="1" stop-color="#efdcdc"/>
-  </radialGradient>
-  <radialGradient id="black" cx="0.42" cy="0.4" r="0.62" fx="0.33" fy="0.28">
-  <stop offset="0.04" stop-color="#f0f8f6"/><stop offset="0.25" stop-color="#587072"/>
-  <stop offset="0.72" stop-color="#0e1218"/><stop offset="1" stop-color="#4c5670"/>
-  </radialGradient>
-  </defs>
-
+fn luster(suffix: Int) -> Html {
   """
+    <defs>
+    <radialGradient id="white-{suffix}" cx="0.42" cy="0.4" r="0.62" fx="0.33" fy="0.28">
+    <stop offset="0.1" stop-color="#ffffff"/><stop offset="0.4" stop-color="#f6eee4"/>
+    <stop offset="0.8" stop-color="#c9b6b4"/><stop offset="1" stop-color="#efdcdc"/>
+    </radialGradient>
+    <radialGradient id="black-{suffix}" cx="0.42" cy="0.4" r="0.62" fx="0.33" fy="0.28">
+    <stop offset="0.04" stop-color="#f0f8f6"/><stop offset="0.25" stop-color="#587072"/>
+    <stop offset="0.72" stop-color="#0e1218"/><stop offset="1" stop-color="#4c5670"/>
+    </radialGradient>
+    </defs>
+
+    """
+}
 
 // Returns the point that's this far from a square's center, toward a neighbor.
 fn toward(square: Square, neighbor: Square, distance: Int) -> Text {
@@ -109,35 +112,44 @@ fn string_path(string: Loop) -> Text {
 }
 
 // A gold thread with its shadow. The small beads are dashes of no length with round ends.
-fn chain(string: Loop) -> Html {
+fn chain(string: Loop, suffix: Int) -> Html {
   path = string_path(string)
   """
-    <defs><path id="string" d="{path}" pathLength="{string.squares.size * cell}"/></defs>
+    <defs><path id="string-{suffix}" d="{path}" pathLength="{string.squares.size * cell}"/></defs>
     <g fill="none" stroke-linecap="round">
-    <use href="#string" x="1.5" y="2.5" stroke="{shadow}" stroke-width="7" opacity="0.5"/>
-    <use href="#string" stroke="{gold}" stroke-width="2"/>
+    <use href="#string-{suffix}" x="1.5" y="2.5" stroke="{shadow}" stroke-width="7" opacity="0.5"/>
+    <use href="#string-{suffix}" stroke="{gold}" stroke-width="2"/>
     <g stroke-dasharray="0 8">
-    <use href="#string" stroke="#9a6c1e" stroke-width="7"/>
-    <use href="#string" x="-0.4" y="-0.5" stroke="{gold}" stroke-width="5.2"/>
-    <use href="#string" x="-1" y="-1.2" stroke="#fff6d8" stroke-width="2"/>
+    <use href="#string-{suffix}" stroke="#9a6c1e" stroke-width="7"/>
+    <use href="#string-{suffix}" x="-0.4" y="-0.5" stroke="{gold}" stroke-width="5.2"/>
+    <use href="#string-{suffix}" x="-1" y="-1.2" stroke="#fff6d8" stroke-width="2"/>
     </g>
     </g>
 
     """
 }
 
+// Pictures that are pasted into one web page share its ids, so each of a necklace's ends in this
+// number. It's a hash, since the same necklace always has to be the same text.
+fn id_suffix(answer: Loop, caption: Str) -> Int {
+  hash = sha256.sha256(caption + string_path(answer))
+  Int((hash.be64(0) else panic("a hash has 32 bytes")) >> 1)
+}
+
 pub fn necklace_svg(puzzle: Puzzle, answer: Loop, caption: Str) -> Text {
+  suffix = id_suffix(answer, caption)
   var pearls = List<Html>()
   for square in puzzle.extent().squares() {
     pearl = puzzle.pearl(square) else continue
     (x, y) = center(square)
     pearls.push("""
       <circle cx="{x + 2}" cy="{y + 3}" r="{pearl_radius}" fill="{shadow}" opacity="0.5"/>
-      <circle cx="{x}" cy="{y}" r="{pearl_radius}" fill="url(#{pearl.name})"/>
+      <circle cx="{x}" cy="{y}" r="{pearl_radius}" fill="url(#{pearl.name}-{suffix})"/>
 
       """)
   }
 
   lines = grid_lines(puzzle.extent(), "#8a3049", "#a9605c")
-  page(puzzle.extent(), caption, "#761f38", "#f3dca4", "{luster}{lines}{chain(answer)}{pearls}")
+  drawing: Html = "{luster(suffix)}{lines}{chain(answer, suffix)}{pearls}"
+  page(puzzle.extent(), caption, "#761f38", "#f3dca4", drawing)
 }

@@ -21,9 +21,10 @@ test "a necklace's string is one closed path through the answer's bends" {
   svg = necklace_svg(puzzle, answer, "easy")
   path = "M24 38Q24 24 38 24L106 24Q120 24 120 38L120 106Q120 120 106 120L38 120Q24 120 24 106Z"
   expect svg.contains("d=\"{path}\"")
+  suffix = id_suffix(answer, "easy")
   expect svg.lines().filter(line => line.contains("url(")) == [
-    `<circle cx="24" cy="24" r="15" fill="url(#black)"/>`,
-    `<circle cx="72" cy="120" r="15" fill="url(#white)"/>`,
+    "<circle cx=\"24\" cy=\"24\" r=\"15\" fill=\"url(#black-{suffix})\"/>",
+    "<circle cx=\"72\" cy=\"120\" r=\"15\" fill=\"url(#white-{suffix})\"/>",
   ]
 }
 

@@ -10,9 +10,9 @@ record=${1:-$(dirname "$0")/captions.txt}
 read_necklace() {
   awk -F '"' -v cell=48 '
     function list(kind, x, y) { print kind, int(x / cell), int(y / cell) }
-    /^<circle .*url\(#white\)/ { list("white", $2, $4) }
-    /^<circle .*url\(#black\)/ { list("black", $2, $4) }
-    /<path id="string"/ {
+    /^<circle .*url\(#white-/ { list("white", $2, $4) }
+    /^<circle .*url\(#black-/ { list("black", $2, $4) }
+    /<path id="string-/ {
       count = split($4, curves, "Q")
       for (at = 2; at <= count; at++) {
         split(curves[at], point, " ")
