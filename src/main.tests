@@ -412,6 +412,36 @@ test "a wrong option for a book is refused before any work or warning" with scen
   })
 }
 
+test "a section in place of a book's file is a wrong option" with scenarios {
+  (file, rest) = each(
+    ("easy:7x7:6", "hard:8x8:4"),
+    ("medium:7x7", "easy:6x6:2"),
+    ("hard:", "easy:25x32:1"),
+    ("easy:7x7:6", "gift.html"),
+    ("easy:7x7:6", ""),
+  )
+  with_tool(() => {
+    refusal = run_command("book --seed 1 {file} {rest}")
+    expect refusal.exit_code == 2 and refusal.stdout == "" and files_on_disk().is_empty()
+    expect refusal.stderr.lines().size == 1 and refusal.stderr.contains("\"{file}\"")
+    expect refusal.stderr.contains("the file's name comes first")
+  })
+}
+
+test "a book's file may have any other name" with scenarios {
+  file = each("easy.html", "./easy:7x7:6", "easy", "Easy:7x7:6", "uneasy:7x7:6", "hardy:1")
+  stdout = """
+    1. easy-6x6-1: page 2, answer on page 4
+    2. easy-6x6-2: page 2, answer on page 4
+    4 pages
+
+    """
+  with_tool(() => {
+    expect run_command("book {file} easy:6x6:2 --seed 1") == CommandResult { stdout }
+    expect files_on_disk().keys() == [file.trim_prefix("./")]
+  })
+}
+
 test "a book may have 500 puzzles, and end on the largest seed" {
   expect read_sections(["easy:7x7:300", "medium:7x7:200"], Int.max_value() - 499).size == 2
 }
