@@ -428,6 +428,28 @@ test "a section in place of a book's file is a wrong option" with scenarios {
   })
 }
 
+// Files, options and sections come in every order, and any of them may be left out.
+test "a book has every section that was typed, or else changes no file" with scenarios {
+  set_time_limit(120s)
+  choices = ["", "gift.html", "--save-paper", "easy:5x4:2", "medium:5x5:1", "hard:6x5:1"]
+  typed = List.filled_by(3, _ => each(choices))
+  wanted = typed.filter_map(word => Section.read(word)).flat_map(section => {
+    List.filled(section.count, "{section.grade}-{section.extent.width}x{section.extent.height}")
+  })
+
+  with_tool(() => {
+    write_file("gift.html", "mine")
+    before = files_on_disk()
+    made = run_command("book {typed.join(" ")} --seed 1")
+    if made.exit_code == 0 {
+      listed = made.stdout.lines().filter_map(line => line.cut_text(". ").1)
+      expect listed.map(line => "{line.cut_last('-').0}") == wanted
+    } else {
+      expect files_on_disk() == before
+    }
+  })
+}
+
 test "a book's file may have any other name" with scenarios {
   file = each("easy.html", "./easy:7x7:6", "easy", "Easy:7x7:6", "uneasy:7x7:6", "hardy:1")
   stdout = """
