@@ -19,6 +19,7 @@
 13. A book never repeats a puzzle, and each caption in it remakes the puzzle that it labels.
 14. Saving paper never makes a book longer, and never changes or moves a puzzle.
 15. A picture shows its own puzzle and its own answer, whatever other pictures share its page.
+16. A book that succeeds has every section that I typed, and one that fails leaves my files as they were.
 
 ## Other rules
 - A side is 3 to 60 squares, and anything else is a wrong option. Three is the least that fits a black pearl. The limit also holds for a caption that was printed before there was one.
@@ -37,7 +38,7 @@
 - A book's section is `GRADE:WIDTHxHEIGHT:COUNT`, in lower case and plain digits. Its grid is 3 to 25 wide and 3 to 32 high, its count is at least 1, and a book holds at most 500 puzzles, numbered from 1 in the order of the sections.
 - `book` goes up through the seeds, running on from one section into the next, and skips and gives up as `save` does. A repeat has the same size and pearls as any earlier puzzle in the book, whatever its section or grade.
 - A book that gives up exits with 1, names the section that it couldn't fill, and counts over the whole book, as in "found 17 of 32". It writes nothing, and leaves any old file as it was. A book that succeeds replaces the file, but doesn't make its folder. No failure of `book` prints on standard output.
-- These are wrong options for `book`, refused before any work: no section, a section that's malformed or out of range (the first one is quoted), more than 500 puzzles, a total that would pass the largest seed even with no skips, a paper other than `a4` or `letter`, and `--width`, `--height` or `--grade`, even with its default value.
+- These are wrong options for `book`, refused before any work: a FILE that begins with `easy:`, `medium:` or `hard:` (it's quoted, even if nothing follows it), no section, a section that's malformed or out of range (the first one is quoted), more than 500 puzzles, a total that would pass the largest seed even with no skips, a paper other than `a4` or `letter`, and `--width`, `--height` or `--grade`, even with its default value.
 - A book's pages are the title and rules, the puzzles, one that says "Answers", and the answers. They count from 1, each shows its number, and each is read across and then down.
 - `--save-paper` leaves out the "Answers" page, unless that would break rule 11. Each answer is then one page earlier, in the same place on its page, and the first page of answers says "Answers" at its foot, beside its number. A book that has to keep the page is exactly as it is without the option. The option takes no value, and is a wrong option for any other command.
 - Each section starts a new page, and uses the first of these that fits: 6 puzzles to a page up to 12 wide and 9 high, 4 up to 12 by 15, 2 up to 25 by 15, or else 1. Each has its number, its caption and the page of its answer.

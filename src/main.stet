@@ -131,6 +131,25 @@ fn save_batch(first: Recipe, count: Count, folder: Path) {
 
 fn wrong_option(message: LogLine) -> cli.Error { cli.invalid("pearls", message) }
 
+fn section_for_file(word: Str) -> cli.Error {
+  wrong_option(
+    "\"{system.unquoted_line(word)}\" looks like a section, but the file's name comes first"
+  )
+}
+
+fn read_options() -> Options {
+  cli.read<Options>("pearls") catch e {
+    // With one section and no file, all that cli sees is too few arguments.
+    if e.command == "book" and e.reason is :too_few {
+      if Env.args().first_where(word => sections.begins_like_one(word)) is some(word) {
+        fail section_for_file(word)
+      }
+    }
+
+    fail e
+  }
+}
+
 fn read_sections(words: SectionWords, first: Seed) -> List<Section> {
   claim if succeeds {
     result.size == words.size and result.sum(section => section.count) <= 500
@@ -186,7 +205,7 @@ fn Options.grid_option(self) -> Str? {
 }
 
 fn main() -> u8 {
-  options = cli.read<Options>("pearls") catch e { return cli.report(e) }
+  options = read_options() catch e { return cli.report(e) }
   if options.command is :book(_, _, _) and options.grid_option() is some(option) {
     return cli.report(wrong_option("book doesn't take {option}, since each section has its own"))
   }
@@ -212,6 +231,7 @@ fn main() -> u8 {
       save_batch(recipe, batch.count, folder.path())
     }
     :book(file, words, printing) => {
+      if sections.begins_like_one(file.text()) { return cli.report(section_for_file(file.text())) }
       asked = read_sections(words, recipe.seed) catch e { return cli.report(e) }
       save_book(asked, recipe.seed, printing, file.path())
     }

@@ -21,6 +21,9 @@ pub fn Section.read(text: Str) -> Section? {
   }
 }
 
+// Says whether a word was surely meant for a section, even if the rest of it is malformed.
+pub fn begins_like_one(word: Str) -> Bool { Grade.all.any(grade => word.starts_with("{grade}:")) }
+
 fn read_side(digits: Str) -> grid.Side? { grid.Side.of(try digits.parse_digits(10)) }
 
 pub fn Section.name(self) -> Text { "{@grade}:{@extent.width}x{@extent.height}:{@count}" }
