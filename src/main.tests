@@ -388,6 +388,16 @@ test "a book that can't be written prints no list" with scenarios {
   })
 }
 
+// The grid is large, so any work would come after a warning.
+test "a book says at once that its folder is missing, or that its file is a folder" with scenarios {
+  (file, problem) = each(("nodir/x.html", "no such file or folder"), ("booklets", "it's a folder"))
+  with_tool(() => {
+    write_file("booklets/old.html", "old\n")
+    failure = run_command("book {file} easy:13x31:1 --seed 1")
+    expect failure == CommandResult { exit_code: 1, stderr: "error: \"{file}\": {problem}\n" }
+  })
+}
+
 test "a wrong option for a book is refused before any work or warning" with scenarios {
   (arguments, complaint) = each(
     ("", "SECTION"),
