@@ -1,4 +1,5 @@
 // These tests run the real main on a simulated machine.
+import file_details
 import server/scenarios { CommandResult, read_file, run_command, write_file }
 import ./pictures
 import ./reader
@@ -395,6 +396,77 @@ test "a book says at once that its folder is missing, or that its file is a fold
     write_file("booklets/old.html", "old\n")
     failure = run_command("book {file} easy:13x31:1 --seed 1")
     expect failure == CommandResult { exit_code: 1, stderr: "error: \"{file}\": {problem}\n" }
+  })
+}
+
+fn make_places() {
+  for file in ["old.html", "locked.html", "shelf/old.html", "locked/old.html", "/dev/printer"] {
+    write_file(file, "mine")
+  }
+
+  scenarios.main_host().run_function(() => {
+    file_details.make_symlink("shelf", "to-shelf")
+    file_details.make_symlink("../old.html", "locked/to-old")
+    file_details.make_symlink("shelf/new.html", "to-new")
+    file_details.make_symlink("nodir/new.html", "to-nowhere")
+    file_details.make_symlink("locked/new.html", "to-locked")
+    file_details.chmod("locked.html", 0o444)
+    file_details.chmod("locked", 0o555)
+  })
+}
+
+// A plain save says which files can be written. Where it can't, the book has a large grid, so any
+// work would come after a warning.
+test "a book goes wherever a file can be saved, and elsewhere fails before any work"
+    with scenarios {
+  set_time_limit(120s)
+  folder = each("", "shelf/", "to-shelf/", "locked/", "nodir/", "old.html/", "/dev/", "/dev/nodir/")
+  name = each(
+    "new.html",
+    "old.html",
+    "locked.html",
+    "shelf",
+    "shelf/",
+    "nodir/",
+    "old.html/",
+    ".",
+    "null",
+    "printer",
+    "to-shelf",
+    "to-old",
+    "to-new",
+    "to-nowhere",
+    "to-locked",
+  )
+  file = folder + name
+  with_tool(() => {
+    make_places()
+    before = files_on_disk()
+    given_up = run_command("book {file} easy:3x3:30 --seed 0")
+    expect given_up.exit_code == 1 and files_on_disk() == before
+
+    made = run_command("book {file} easy:3x3:1 --seed 1")
+    can_save = scenarios.main_host().run_function(() => {
+      io.save(system.any_path(file), "") catch io.Error(_) { return false }
+      true
+    })
+
+    expect made.exit_code == if can_save { 0 } else { 1 }
+    if not can_save {
+      failure = run_command("book {file} easy:13x31:1 --seed 1")
+      expect failure.exit_code == 1 and failure.stdout == "" and files_on_disk() == before
+      expect failure.stderr.starts_with("error: \"{file}\": ") and failure == given_up
+    }
+  })
+}
+
+// This seed has no puzzle, so a search that came first would end by giving up.
+test "save says that its folder may not be written to before it looks for a puzzle" with scenarios {
+  set_time_limit(120s)
+  with_tool(() => {
+    make_places()
+    failure = run_command("save locked --grade hard --width 3 --seed {Int.max_value()}")
+    expect failure.exit_code == 1 and failure.stderr.contains("access is denied")
   })
 }
 
