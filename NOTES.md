@@ -38,6 +38,7 @@
 - A book's section is `GRADE:WIDTHxHEIGHT:COUNT`, in lower case and plain digits. Its grid is 3 to 25 wide and 3 to 32 high, its count is at least 1, and a book holds at most 500 puzzles, numbered from 1 in the order of the sections.
 - `book` goes up through the seeds, running on from one section into the next, and skips and gives up as `save` does. A repeat has the same size and pearls as any earlier puzzle in the book, whatever its section or grade.
 - A book that gives up exits with 1, names the section that it couldn't fill, and counts over the whole book, as in "found 17 of 32". It writes nothing, and leaves any old file as it was. A book that succeeds replaces the file, but doesn't make its folder. No failure of `book` prints on standard output.
+- After any wrong option, and before any warning or puzzle, `book` checks that it can save FILE. If that's a folder or may not be replaced, or its folder is missing, isn't a folder or may not be written to, it says so with the path and exits with 1. The check leaves nothing behind, so a book that's interrupted while it looks for puzzles changes no file. `save` checks its first file in the same way, after its warning. A full disk, or a device or stream in /dev that refuses the book, is only noticed at the end.
 - These are wrong options for `book`, refused before any work: a FILE that begins with `easy:`, `medium:` or `hard:` (it's quoted, even if nothing follows it), no section, a section that's malformed or out of range (the first one is quoted), more than 500 puzzles, a total that would pass the largest seed even with no skips, a paper other than `a4` or `letter`, and `--width`, `--height` or `--grade`, even with its default value.
 - A book's pages are the title and rules, the puzzles, one that says "Answers", and the answers. They count from 1, each shows its number, and each is read across and then down.
 - `--save-paper` leaves out the "Answers" page, unless that would break rule 11. Each answer is then one page earlier, in the same place on its page, and the first page of answers says "Answers" at its foot, beside its number. A book that has to keep the page is exactly as it is without the option. The option takes no value, and is a wrong option for any other command.

@@ -25,7 +25,7 @@ A side is 3 to 60 squares, and a grid of more than 400 squares gets a warning th
 
 `book FILE SECTION...` writes one self-contained HTML file, and lists each puzzle with its page and its answer's. The book has a page of rules, the puzzles, a page that says "Answers", and the answers. Open it in a browser, and print it on both sides at 100%, with the browser's default margins. `--paper` is `a4` (the default) or `letter`.
 
-The file's name comes first. One that begins with `easy:`, `medium:` or `hard:` is taken for a section and refused, so write `./easy:1` if you do want such a name.
+The file's name comes first. One that begins with `easy:`, `medium:` or `hard:` is taken for a section and refused, so write `./easy:1` if you do want such a name. `book` makes no folder, and says at once if the file is a folder, or if its folder is missing or may not be written to.
 
 A section is `GRADE:WIDTHxHEIGHT:COUNT`, so `book` doesn't take `--width`, `--height` or `--grade`. A grid is 3 to 25 wide and 3 to 32 high, and a book holds at most 500 puzzles. Each section starts a new page, and uses the first of these that fits:
 

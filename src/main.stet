@@ -6,6 +6,7 @@ import system
 import ./booklet
 import ./books
 import ./deductions { Grade }
+import ./destinations
 import ./grid { Extent }
 import ./layouts { Paper }
 import ./maker
@@ -20,7 +21,7 @@ claim before Recipe.save(_, solved, _) {
   every Recipe.save(_, earlier, _) returned _ { earlier.puzzle != solved.puzzle }
 }
 
-claim never uses files except [Recipe.save, io.make_folders, save_book]
+claim never uses files except [Recipe.save, io.make_folders, destinations.check, save_book]
 
 // No work starts on a huge grid. There has been one warning by then if this grid is large, or
 // another in its book, and otherwise none.
@@ -109,6 +110,7 @@ fn save_batch(first: Recipe, count: Count, folder: Path) {
     or (next_seed(first) - 10 >= first.seed and has_saved_nothing_from(next_seed(first) - 10))
 
   io.make_folders(folder)
+  destinations.check(first.necklace_file(folder))
   var saved = Set<Puzzle>(), skips = 0
   for seed in first.seed..=Int.max_value() {
     invariant Recipe.save.calls.size == saved.size < count and Recipe.save never failed
@@ -178,11 +180,16 @@ fn read_sections(words: SectionWords, first: Seed) -> List<Section> {
 
 fn save_book(asked: [Section], first: Seed, printing: Printing, file: Path) {
   // The one write is of a whole book, and nothing is printed until it has succeeded.
-  claim never uses files except [io.save]
+  claim never uses files except [destinations.check, io.save]
   claim io.save.calls.size <= 1
   claim before io.save(path, _, _) { path == file and books.collect returned _ }
   claim before io.write_stdout(_) { io.save returned _ }
 
+  // No warning or puzzle comes until the file has been checked.
+  claim before io.print_error(_) { destinations.check(file) returned _ }
+  claim before maker.make(_, _, _) { destinations.check(file) returned _ }
+
+  destinations.check(file)
   if asked.any(section => section.extent.area() > max_quick_area) { warn_of_large_grid() }
   book = books.collect(asked, first)
   plan = Plan.of(book.entries, printing.save_paper)

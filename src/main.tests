@@ -381,6 +381,15 @@ test "a book that gives up says how far it got, and writes nothing" with scenari
   })
 }
 
+test "a book that gives up leaves its name free for a folder" with scenarios {
+  with_tool(() => {
+    given_up = run_command("book gift easy:3x3:30 --seed 0")
+    expect given_up.exit_code == 1 and given_up.stderr.contains("found 15 of 30")
+    saved = run_command("save gift --grade easy --width 5 --seed 1")
+    expect saved == CommandResult { stdout: "easy-5x5-1: 5 pearls\n" }
+  })
+}
+
 test "a book that can't be written prints no list" with scenarios {
   with_tool(() => {
     failure = run_command("book missing/gift.html easy:5x5:1")
@@ -391,11 +400,20 @@ test "a book that can't be written prints no list" with scenarios {
 
 // The grid is large, so any work would come after a warning.
 test "a book says at once that its folder is missing, or that its file is a folder" with scenarios {
-  (file, problem) = each(("nodir/x.html", "no such file or folder"), ("booklets", "it's a folder"))
+  (file, problem) = each(
+    ("nodir/x.html", "no such file or folder"),
+    ("nodir/", "it isn't a folder"),
+    ("booklets/old.html/x.html", "it isn't a folder"),
+    ("booklets", "it's a folder"),
+    ("booklets/", "it's a folder"),
+  )
   with_tool(() => {
     write_file("booklets/old.html", "old\n")
     failure = run_command("book {file} easy:13x31:1 --seed 1")
     expect failure == CommandResult { exit_code: 1, stderr: "error: \"{file}\": {problem}\n" }
+
+    // A wrong option still comes first.
+    expect run_command("book {file} easy:13x31:0").exit_code == 2
   })
 }
 

@@ -36,12 +36,14 @@ pub fn Recipe.necklace_svg(self, solved: Solved) -> Text {
   pictures.necklace_svg(solved.puzzle, solved.answer, @caption())
 }
 
+pub fn Recipe.necklace_file(self, folder: Path) -> Path { "{folder}/{@name()}-necklace.svg" }
+
 // A file is named for its whole recipe, so puzzles from different recipes never replace each other.
 pub fn Recipe.save(self, solved: Solved, folder: Path) {
   proved require maker.make(@extent, @grade, @seed) == solved
 
   name = @name()
-  io.save("{folder}/{name}-necklace.svg", @necklace_svg(solved))
+  io.save(@necklace_file(folder), @necklace_svg(solved))
   io.save("{folder}/{name}-puzzle.svg", @puzzle_svg(solved))
   Console.print("{name}: {solved.puzzle.pearl_squares().size} pearls")
 }

@@ -29,3 +29,32 @@ set -eu
 [ "$(cat printed)" = '1. hard-3x5-4: page 2, answer on page 5
 2. easy-5x5-5: page 3, answer on page 5
 5 pages' ]
+
+# A file that can't be saved is found before the work, which would take 20 minutes.
+mkdir booklets
+echo old > booklets/old.html
+for file in nodir/x.html booklets; do
+  code=0
+  timeout 60 "$PROGRAM" book $file hard:25x32:10 --seed 1 > printed 2> said || code=$?
+  [ $code = 1 ]
+  [ ! -s printed ]
+  [ "$(cut -d '"' -f 2 said)" = $file ]
+done
+[ ! -e nodir ]
+
+# A book that's killed while it looks for puzzles leaves nothing, not even a hidden file.
+for file in booklets/old.html booklets/new.html; do
+  : > said
+  "$PROGRAM" book $file hard:25x32:1 --seed 1 2> said &
+  while [ ! -s said ] && kill -0 $!; do sleep 0.1; done
+  kill -KILL $!
+  wait $! || true
+  [ "$(ls -A booklets)" = old.html ]
+  [ "$(cat booklets/old.html)" = old ]
+done
+
+# A book can still go to a stream, which isn't saved as a file is.
+"$PROGRAM" book plain.html easy:5x5:1 --seed 1 > printed
+"$PROGRAM" book /dev/null easy:5x5:1 --seed 1 | cmp - printed
+cat plain.html printed > both
+"$PROGRAM" book /dev/stdout easy:5x5:1 --seed 1 | cmp - both
