@@ -336,6 +336,26 @@ test "a large grid in any section of a book gets the warning" with scenarios {
   })
 }
 
+const book_warning = "pearls: a book this large may take minutes or much longer\n"
+
+test "a book of more than 2,000 squares gets a warning, and is then made" with scenarios {
+  set_time_limit(120s)
+  stdout = """
+    1. easy-20x20-1: page 2, answer on page 9
+    2. easy-20x20-2: page 3, answer on page 9
+    3. easy-20x20-3: page 4, answer on page 9
+    4. easy-20x20-4: page 5, answer on page 9
+    5. easy-20x20-5: page 6, answer on page 10
+    6. easy-3x3-6: page 7, answer on page 10
+    10 pages
+
+    """
+  with_tool(() => {
+    made = run_command("book gift.html easy:20x20:5 easy:3x3:1 --seed 1")
+    expect made == CommandResult { stdout, stderr: book_warning }
+  })
+}
+
 test "book replaces its file with the book that was asked for, on either paper" with scenarios {
   (option, paper) = each(("", Paper.a4), (" --paper a4", :a4), (" --paper letter", :letter))
   entries = books.collect(samples.asking("easy:5x4:2 hard:6x5:1"), 5).entries
