@@ -24,18 +24,19 @@ claim before Recipe.save(_, solved, _) {
 claim never uses files except [Recipe.save, io.make_folders, destinations.check, save_book]
 
 // No work starts on a huge grid. There has been one warning by then if this grid is large, or
-// another in its book, and otherwise none.
+// its book is, and otherwise none.
 claim before maker.make(extent, _, _) { 3 <= extent.width <= 60 and 3 <= extent.height <= 60 }
 
 claim before maker.make(extent, _, _) {
-  io.print_error.calls.size == if is_large(extent) or has_read_large_section() { 1 } else { 0 }
+  io.print_error.calls.size == if is_large(extent) or has_read_large_book() { 1 } else { 0 }
 }
 
 spec fn is_large(extent: Extent) -> Bool { extent.width * extent.height > 400 }
 
-spec fn has_read_large_section() -> Bool {
+spec fn has_read_large_book() -> Bool {
   any read_sections(_, _) returned asked {
-    any section in asked { is_large(section.extent) }
+    (any section in asked { is_large(section.extent) })
+      or asked.sum(section => section.extent.width * section.extent.height * section.count) > 2000
   }
 }
 

@@ -356,6 +356,25 @@ test "a book of more than 2,000 squares gets a warning, and is then made" with s
   })
 }
 
+// The first section runs out of puzzles, so the others are never made.
+test "a book's squares are added over its sections, and it never gets two warnings" with scenarios {
+  (asked, expected) = each(
+    ("easy:3x3:30 hard:10x10:17 easy:5x6:1", ""),            // 2,000 squares
+    ("easy:3x3:29 hard:10x10:17 easy:5x8:1", book_warning),  // 2,001
+    ("easy:3x3:223", book_warning),
+    ("easy:3x3:30 easy:13x31:1", warning),
+    ("easy:3x3:30 easy:20x20:5 easy:13x31:1", warning),
+  )
+  with_tool(() => {
+    given_up = run_command("book gift.html {asked} --seed 0")
+    expect given_up.stderr.starts_with("{expected}error: found 15 of ")
+    expect given_up.stderr.ends_with("Try a larger grid\n")
+
+    unsaved = run_command("book nodir/gift.html {asked} --seed 0")
+    expect unsaved.stderr == "error: \"nodir/gift.html\": no such file or folder\n"
+  })
+}
+
 test "book replaces its file with the book that was asked for, on either paper" with scenarios {
   (option, paper) = each(("", Paper.a4), (" --paper a4", :a4), (" --paper letter", :letter))
   entries = books.collect(samples.asking("easy:5x4:2 hard:6x5:1"), 5).entries
