@@ -23,7 +23,8 @@
 
 ## Other rules
 - A side is 3 to 60 squares, and anything else is a wrong option. Three is the least that fits a black pearl. The limit also holds for a caption that was printed before there was one.
-- For a grid of more than 400 squares, every command first writes one line to standard error, once in a run, saying that a grid this large may take minutes or much longer. It then goes on. A book does so if any of its sections has such a grid, unless its options are refused.
+- For a grid of more than 400 squares, every command first writes one line to standard error, once in a run, saying that a grid this large may take minutes or much longer. It then goes on. A book does so if any of its sections has such a grid, unless its options or its file are refused.
+- Any other book of more than 2,000 squares, counting width times height times count over all its sections, gets a line that says the same of a book this large. So no run has two warnings.
 - If 2,000 loops give no puzzle of the grade, the seed has none. `puzzle`, `necklace` and `steps` say so and exit with 1, and no command offers an easier one. That happens to medium and hard on tiny grids, such as 4 by 4, and doesn't mean that no such puzzle exists.
 - A wrong option exits with 2, and a file that can't be saved with 1.
 - "The rule for one pearl" is all that the rule decides, given the marks in that pearl's square and the four beside it. So the string can't cross a white pearl between two squares that have no room to turn.

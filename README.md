@@ -40,7 +40,9 @@ Answers go 12 to a page, or 4 if any side in the book is above 15.
 
 `--save-paper` leaves out the "Answers" page. Each answer is then one page earlier, and the first page of answers says "Answers" at its foot. But no answer may face its puzzle or be on the back of it. So if a puzzle on the last page of puzzles has its answer on the first page of answers, the page stays, and the book is just as it is without the option. That's so for any book with only one page of answers, and never for one of 18 puzzles or more.
 
-The seeds go up from `--seed`, or from a fresh one, and run on from one section into the next. A book skips and gives up as `save` does, but one that gives up writes nothing. It prints nothing until it's done, which can be long: 500 easy puzzles of 12 by 16 take about a minute, and each hard 25 by 32 about two.
+The seeds go up from `--seed`, or from a fresh one, and run on from one section into the next. A book skips and gives up as `save` does, but one that gives up writes nothing. It lists nothing until it's done, which can be long: 500 easy puzzles of 12 by 16 take about a minute, and each hard 25 by 32 about two.
+
+A book of more than 2,000 squares (width times height times count, over all its sections) gets a warning that it may be slow. One with a grid of more than 400 squares gets that grid's warning alone. This goes by size only, and doesn't measure time. So an easy book may warn and be done in a second, while `hard:20x20:5`, at exactly 2,000, can be silent for a minute.
 
 ## Grades
 
@@ -75,7 +77,8 @@ Proved of the commands:
 - If `save` succeeds, it has saved exactly `--count` puzzles.
 - Unless a file can't be written, `save` passes over no new puzzle, and only gives up at the largest seed or after 10 skips in a row. That it does stop at 10 is only tested.
 - No work starts on a grid with a side outside 3 to 60.
-- One warning comes before any work on a grid of more than 400 squares, or on a book that has one. Other runs get none.
+- One warning comes before any work on a grid of more than 400 squares, on a book that has one, or on a book of more than 2,000 squares. Other runs get none. Which warning it is, is only tested.
+- `book` gives no warning and looks for no puzzle until its file has passed a check. That the check refuses the right files, and leaves nothing behind, is only tested.
 
 Proved of a book:
 - It never repeats a puzzle, and each puzzle and its answer are the ones that their grade, size and seed make.

@@ -191,15 +191,21 @@ fn save_book(asked: [Section], first: Seed, printing: Printing, file: Path) {
   claim before maker.make(_, _, _) { destinations.check(file) returned _ }
 
   destinations.check(file)
-  if asked.any(section => section.extent.area() > max_quick_area) { warn_of_large_grid() }
+  if asked.any(section => section.extent.area() > max_quick_area) {
+    warn_of_large_grid()
+  } else if asked.sum(section => section.extent.area() * section.count) > max_quick_book_area {
+    io.print_error("pearls: a book this large may take minutes or much longer")
+  }
+
   book = books.collect(asked, first)
   plan = Plan.of(book.entries, printing.save_paper)
   io.save(file, booklet.html(book.entries, plan, printing.paper))
   io.write_stdout(plan.listing(book.entries))
 }
 
-// A grid of more squares than this gets a warning.
+// A grid or a book of more squares than these gets a warning.
 const max_quick_area = 400
+const max_quick_book_area = 2000
 
 fn warn_of_large_grid() {
   io.print_error("pearls: a grid this large may take minutes or much longer")
