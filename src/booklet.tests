@@ -121,6 +121,7 @@ test "the first page gives the rules, and a string that obeys a pearl of each co
     "never branches, crosses itself",
     "straight through a white pearl, and turns in at least one of the two squares beside it",
     "turns on a black pearl, and goes straight through both squares beside it",
+    "Each puzzle has exactly one answer. Its label gives the page of that answer. Use a pencil",
   ] {
     expect text.contains(rule)
   }
