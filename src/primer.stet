@@ -33,9 +33,9 @@ const black_rule = """
   """
 
 const advice = """
-  Each puzzle has exactly one answer, and says which page it's
-  on. Use a pencil, and start with the pearls near the grid's
-  edge, where the string has the fewest ways to go.
+  Each puzzle has exactly one answer. Its label gives the page
+  of that answer. Use a pencil, and start with the pearls near
+  the grid's edge, where the string has the fewest ways to go.
   """
 
 fn paragraph(text: Str, left: Int, top: Int) -> List<Html> {
