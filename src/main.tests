@@ -437,6 +437,16 @@ test "a book that can't be written prints no list" with scenarios {
   })
 }
 
+test "a book that's saved hasn't failed, even if its list is lost" with scenarios {
+  with_tool(() => {
+    write_file("gift.html", "mine")
+    run = scenarios.start_command("book gift.html easy:5x5:1", has_piped_output: true)
+    run.close_output()
+    expect run.wait_for_exit(60s) == 0 and saved_puzzles("gift.html").size == 1
+    expect run.stderr().starts_with("pearls: the book was saved, but its list was lost: ")
+  })
+}
+
 // The grid is large, so any work would come after a warning.
 test "a book says at once that its folder is missing, or that its file is a folder" with scenarios {
   (file, problem) = each(
