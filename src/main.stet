@@ -186,6 +186,9 @@ fn save_book(asked: [Section], first: Seed, printing: Printing, file: Path) {
   claim before io.save(path, _, _) { path == file and books.collect returned _ }
   claim before io.write_stdout(_) { io.save returned _ }
 
+  // A book succeeds just when it has been saved.
+  claim succeeds == (io.save returned _)
+
   // No warning or puzzle comes until the file has been checked.
   claim before io.print_error(_) { destinations.check(file) returned _ }
   claim before maker.make(_, _, _) { destinations.check(file) returned _ }
