@@ -2,6 +2,7 @@
 
 ## Open questions
 - Is it right that `--save-paper` sometimes saves nothing? Without the "Answers" page, the last page of puzzles is next to the first page of answers, and neighboring pages always share a sheet or face each other. So if a puzzle on the one has its answer on the other, leaving the page out would break rule 11. The ticket doesn't lift that rule, so such a book keeps the page, and says nothing about it, since warnings are to be as before. That's so for every book with only one page of answers, and for some others of up to 17 puzzles, such as `easy:7x7:11 easy:6x6:2`.
+- Is it right that a book whose list can't be printed exits with 0? The list is printed after the file is replaced, so exiting with 1 would break rule 16, and putting the old file back would throw away all the work. The loss is reported on standard error, but a script that only looks at the exit code won't see it.
 
 ## Rules that must always hold
 1. My puzzle has an answer, and only one.
@@ -39,6 +40,7 @@
 - A book's section is `GRADE:WIDTHxHEIGHT:COUNT`, in lower case and plain digits. Its grid is 3 to 25 wide and 3 to 32 high, its count is at least 1, and a book holds at most 500 puzzles, numbered from 1 in the order of the sections.
 - `book` goes up through the seeds, running on from one section into the next, and skips and gives up as `save` does. A repeat has the same size and pearls as any earlier puzzle in the book, whatever its section or grade.
 - A book that gives up exits with 1, names the section that it couldn't fill, and counts over the whole book, as in "found 17 of 32". It writes nothing, and leaves any old file as it was. A book that succeeds replaces the file, but doesn't make its folder. No failure of `book` prints on standard output.
+- A book that has been saved has succeeded. If its list then can't be printed, it says so on standard error, and exits with 0.
 - After any wrong option, and before any warning or puzzle, `book` checks that it can save FILE. If that's a folder or may not be replaced, or its folder is missing, isn't a folder or may not be written to, it says so with the path and exits with 1. The check leaves nothing behind, so a book that's interrupted while it looks for puzzles changes no file. `save` checks its first file in the same way, after its warning. A full disk, or a device or stream in /dev that refuses the book, is only noticed at the end.
 - These are wrong options for `book`, refused before any work: a FILE that begins with `easy:`, `medium:` or `hard:` (it's quoted, even if nothing follows it), no section, a section that's malformed or out of range (the first one is quoted), more than 500 puzzles, a total that would pass the largest seed even with no skips, a paper other than `a4` or `letter`, and `--width`, `--height` or `--grade`, even with its default value.
 - A book's pages are the title and rules, the puzzles, one that says "Answers", and the answers. They count from 1, each shows its number, and each is read across and then down.

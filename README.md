@@ -84,6 +84,7 @@ Proved of a book:
 - It never repeats a puzzle, and each puzzle and its answer are the ones that their grade, size and seed make.
 - It has the puzzles that each section asks for, in the order of the sections, and at most 500 in all. Which seeds it skips, and when it gives up, is only tested.
 - It's saved at most once, to the file that was named, and only after all of its puzzles were found. Its list is only printed after that.
+- It succeeds if that save does, and otherwise fails. So a list that can't be printed is reported, but doesn't fail the book.
 
 Proved of the layout that's worked out for a book:
 - No answer shares a sheet with its puzzle or faces it, with `--save-paper` or without.

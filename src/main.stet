@@ -203,7 +203,9 @@ fn save_book(asked: [Section], first: Seed, printing: Printing, file: Path) {
   book = books.collect(asked, first)
   plan = Plan.of(book.entries, printing.save_paper)
   io.save(file, booklet.html(book.entries, plan, printing.paper))
-  io.write_stdout(plan.listing(book.entries))
+  io.write_stdout(plan.listing(book.entries)) catch e {
+    io.print_error("pearls: the book was saved, but its list was lost: {e}")
+  }
 }
 
 // A grid or a book of more squares than these gets a warning.
