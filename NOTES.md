@@ -1,7 +1,6 @@
 # Notes
 
 ## Open questions
-- Is it right that `--save-paper` sometimes saves nothing? Without the "Answers" page, the last page of puzzles is next to the first page of answers, and neighboring pages always share a sheet or face each other. So if a puzzle on the one has its answer on the other, leaving the page out would break rule 11. The ticket doesn't lift that rule, so such a book keeps the page, and says nothing about it, since warnings are to be as before. That's so for every book with only one page of answers, and for some others of up to 17 puzzles, such as `easy:7x7:11 easy:6x6:2`.
 - Is it right that a book whose list can't be printed exits with 0? The list is printed after the file is replaced, so exiting with 1 would break rule 16, and putting the old file back would throw away all the work. The loss is reported on standard error, but a script that only looks at the exit code won't see it.
 
 ## Rules that must always hold
@@ -44,7 +43,7 @@
 - After any wrong option, and before any warning or puzzle, `book` checks that it can save FILE. If that's a folder or may not be replaced, or its folder is missing, isn't a folder or may not be written to, it says so with the path and exits with 1. The check leaves nothing behind, so a book that's interrupted while it looks for puzzles changes no file. `save` checks its first file in the same way, after its warning. A full disk, or a device or stream in /dev that refuses the book, is only noticed at the end.
 - These are wrong options for `book`, refused before any work: a FILE that begins with `easy:`, `medium:` or `hard:` (it's quoted, even if nothing follows it), no section, a section that's malformed or out of range (the first one is quoted), more than 500 puzzles, a total that would pass the largest seed even with no skips, a paper other than `a4` or `letter`, and `--width`, `--height` or `--grade`, even with its default value.
 - A book's pages are the title and rules, the puzzles, one that says "Answers", and the answers. They count from 1, each shows its number, and each is read across and then down.
-- `--save-paper` leaves out the "Answers" page, unless that would break rule 11. Each answer is then one page earlier, in the same place on its page, and the first page of answers says "Answers" at its foot, beside its number. A book that has to keep the page is exactly as it is without the option. The option takes no value, and is a wrong option for any other command.
+- `--save-paper` leaves out the "Answers" page, unless that would break rule 11. Each answer is then one page earlier, in the same place on its page, and the first page of answers says "Answers" at its foot, beside its number. A book that has to keep the page is exactly as it is without the option, and says nothing about it. The option takes no value, and is a wrong option for any other command.
 - Each section starts a new page, and uses the first of these that fits: 6 puzzles to a page up to 12 wide and 9 high, 4 up to 12 by 15, 2 up to 25 by 15, or else 1. Each has its number, its caption and the page of its answer.
 - Answers run on across sections, 12 to a page if no side in the book is above 15, and else 4. Each has its number and the page of its puzzle, and shows the string as a plain dark line that passes behind the pearls.
 - A book is black and gray on white, at least 12 mm from the paper's edge, and nothing overlaps. A puzzle's squares are at least 7 mm, an answer's at least 3 mm, and text at least 8 points.

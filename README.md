@@ -56,6 +56,8 @@ The maker reshapes a random loop until pearls on all of its sites pin it down, a
 
 The solver follows a guess outward by easy deductions, nearest first. The guess and every mark after it count, whether or not the contradiction turns out to need them. So the line between medium and hard is rough, and a mirror image of a puzzle can fall on its other side.
 
+Beware of tiny grids, such as 5 by 5. A turned or mirrored puzzle counts as a different one, so their books hold such twins. And hard is often no harder than medium there.
+
 ## How sure it is
 
 Proved of every puzzle that's made, by the rules in src/rules.stet:
@@ -81,7 +83,7 @@ Proved of the commands:
 - `book` gives no warning and looks for no puzzle until its file has passed a check. That the check refuses the right files, and leaves nothing behind, is only tested.
 
 Proved of a book:
-- It never repeats a puzzle, and each puzzle and its answer are the ones that their grade, size and seed make.
+- It never repeats a puzzle, unless turned or mirrored, and each puzzle and its answer are the ones that their grade, size and seed make.
 - It has the puzzles that each section asks for, in the order of the sections, and at most 500 in all. Which seeds it skips, and when it gives up, is only tested.
 - It's saved at most once, to the file that was named, and only after all of its puzzles were found. Its list is only printed after that.
 - It succeeds if that save does, and otherwise fails. So a list that can't be printed is reported, but doesn't fail the book.
