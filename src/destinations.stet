@@ -6,8 +6,9 @@ type Abandoned {}
 // Fails as `io.save` would for a path that it can't write. It leaves no new file, and any old one
 // as it was.
 pub fn check(file: Path) {
-  // It removes nothing but a file that it has just made.
+  // It never finishes a save, and removes nothing but a file that it has just made.
   claim never uses files except [io.save_with, io.stat, io.create_new, io.remove]
+  claim io.save_with never returned _
   claim before io.remove(removed, _) { io.create_new(removed, _) returned _ }
 
   io.save_with(file, _ => fail Abandoned {}) catch e {
