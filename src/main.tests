@@ -44,6 +44,17 @@ test "steps prints that puzzle's deductions" with scenarios {
   })
 }
 
+const recorded_steps: [u8] = embed "golden/hard-5x5-1-steps.txt"
+const recorded_necklace: [u8] = embed "golden/hard-5x5-1-necklace.svg"
+
+test "a hard puzzle's steps and necklace are the recorded ones, byte for byte" with scenarios {
+  (command, recorded) = each(("steps", recorded_steps), ("necklace", recorded_necklace))
+  with_tool(() => {
+    printed = run_command("{command} --grade hard --width 5 --seed 1")
+    expect printed == CommandResult { stdout: recorded.utf8_lossy() }
+  })
+}
+
 test "the default puzzle of seed 22 is still the one that was printed" with scenarios {
   printed = samples.drawn("""
     .o.o....o.
@@ -124,6 +135,14 @@ test "a grid of more than 400 squares gets a warning, and is then made" with sce
   })
 }
 
+test "save warns of a large grid before it refuses a count" with scenarios {
+  with_tool(() => {
+    refusal = run_command("save out --width 30 --seed {Int.max_value()} --count 2")
+    expect refusal.exit_code == 2 and refusal.stdout == "" and files_on_disk().is_empty()
+    expect refusal.stderr.starts_with(warning) and refusal.stderr.contains("the largest seed")
+  })
+}
+
 test "it never passes off an easier puzzle when the grid is too small" with scenarios {
   set_time_limit(120s)
   with_tool(() => {
@@ -189,6 +208,15 @@ test "save gives up when a grid runs out of puzzles, whatever an earlier run sav
       saved = run_command("save book --grade easy --width 3 --height 3 --seed 0 --count 30")
       expect saved == CommandResult { exit_code: 1, stdout, stderr: giving_up(15, 30) }
     }
+  })
+}
+
+test "save lists what it found before the seeds ran out" with scenarios {
+  first = Int.max_value() - 11
+  stdout = listing("easy-3x3", [0, 1, 2, 3, 5, 6, 7, 8].map(offset => (first + offset, 2)))
+  with_tool(() => {
+    saved = run_command("save out --grade easy --width 3 --seed {first} --count 9")
+    expect saved == CommandResult { exit_code: 1, stdout, stderr: giving_up(8, 9) }
   })
 }
 
@@ -561,6 +589,25 @@ test "a wrong option for a book is refused before any work or warning" with scen
   })
 }
 
+// Each case has more than one fault.
+test "a book's faults are reported in a set order" with scenarios {
+  (arguments, complaint) = each(
+    ("easy:7x7:6 --grade hard", "the file's name comes first"),
+    ("gift.html easy:7x7:6 --grade hard --height 5 --width 5", "--width"),
+    ("gift.html easy:7x7:6 --grade hard --height 5", "--height"),
+    ("easy:7x7:6 easy:7x7:6 --grade hard", "--grade"),
+    ("easy:7x7:6 easy:7x33:1", "the file's name comes first"),
+    ("gift.html easy:7x7:500 easy:7x7:1 easy:7x33:1", `"easy:7x33:1"`),
+    ("gift.html easy:7x7:500 easy:7x7:1 --seed {Int.max_value()}", "at most 500"),
+    ("nodir/x.html easy:7x33:1", `"easy:7x33:1"`),
+  )
+  with_tool(() => {
+    refusal = run_command("book {arguments}")
+    expect refusal.exit_code == 2 and refusal.stdout == "" and files_on_disk().is_empty()
+    expect refusal.stderr.lines().size == 1 and refusal.stderr.contains(complaint)
+  })
+}
+
 test "a section in place of a book's file is a wrong option" with scenarios {
   (file, rest) = each(
     ("easy:7x7:6", "hard:8x8:4"),
@@ -721,6 +768,15 @@ test "--save-paper changes nothing in a book that needs its page" with scenarios
     expect plain.exit_code == 0
     expect run_command("book saving.html {asked} --seed 1 --save-paper") == plain
     expect read_file("saving.html") == read_file("plain.html")
+  })
+}
+
+test "two pages of puzzles keep the divider before their one page of answers" with scenarios {
+  lines =
+    List.filled_by(12, at => "{at + 1}. easy-7x7-{at + 1}: page {2 + at / 6}, answer on page 5\n")
+  with_tool(() => {
+    made = run_command("book gift.html easy:7x7:12 --save-paper --seed 1")
+    expect made == CommandResult { stdout: "{lines.join("")}5 pages\n" }
   })
 }
 
