@@ -1,9 +1,9 @@
 // Finds the puzzles for a book.
 import error
 import ./maker
-import ./puzzles { Puzzle }
-import ./recipes { Recipe, Seed, max_skips }
+import ./recipes { Recipe, Seed }
 import ./sections { Printable, Section, total }
+import ./seeds { Search }
 import ./solver { Solved }
 
 // `section` is the position of the puzzle's section among the book's.
@@ -37,31 +37,27 @@ spec fn fills_in_order(entries: [Entry], asked: [Section]) -> Bool {
   }
 }
 
-// Goes up through the seeds, and skips any that has no puzzle, or one that the book already has.
+// One search serves every section, so the seeds run on and no section repeats another's puzzle.
 pub fn collect(asked: [Section], first: Seed) -> Book {
   require asked.size > 0
   claim if succeeds { result.entries.size == asked.sum(section => section.count) }
   claim if succeeds { fills_in_order(result.entries, asked) }
 
-  var entries = List<Entry>(), seen = Set<Puzzle>(), section = 0, skips = 0
-  for seed in first..=Int.max_value() {
-    invariant 0 <= section < asked.size and fills_in_order(entries, asked)
-    invariant count_before(asked, section) <= entries.size < count_before(asked, section + 1)
-    invariant every entry in entries { seen.has(entry.solved.puzzle) }
+  var entries = List<Entry>(), search = Search(first)
+  for at, section in asked {
+    invariant entries.size == count_before(asked, at) and fills_in_order(entries, asked)
+    invariant every entry in entries { search.found.has(entry.solved.puzzle) }
 
-    Section { grade, extent, .. } = asked[section]
-    if maker.make(extent, grade, seed) is some(solved) and seen.add(solved.puzzle) {
-      entries.push(Entry { section, recipe: Recipe { extent, grade, seed }, solved })
-      if entries.size == total(asked[..section + 1]) { section += 1 }
-      if section == asked.size { return Book { entries } }
-      skips = 0
-    } else {
-      skips += 1
-      if skips == max_skips { break }
+    for done in 0..section.count {
+      invariant entries.size == count_before(asked, at) + done and fills_in_order(entries, asked)
+      invariant every entry in entries { search.found.has(entry.solved.puzzle) }
+
+      (recipe, solved) = search.next(section.extent, section.grade) else fail error.other(
+        "found {entries.size} of {total(asked)}, and then no new puzzle for section {at + 1}, {section.name()}. Try a larger grid"
+      )
+      entries.push(Entry { section: at, recipe, solved })
     }
   }
 
-  fail error.other(
-    "found {entries.size} of {total(asked)}, and then no new puzzle for section {section + 1}, {asked[section].name()}. Try a larger grid"
-  )
+  Book { entries }
 }

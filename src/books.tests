@@ -1,3 +1,4 @@
+import ./puzzles { Puzzle }
 import ./samples { asking }
 
 // Lists the names of the book's puzzles, or else says why it gave up.

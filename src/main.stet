@@ -12,8 +12,9 @@ import ./layouts { Paper }
 import ./maker
 import ./plans { Plan }
 import ./puzzles { Puzzle }
-import ./recipes { Recipe, Seed, max_skips }
+import ./recipes { Recipe, Seed }
 import ./sections { Section, max_puzzles }
+import ./seeds { Search }
 import ./walkthrough
 
 // A run never saves the same puzzle twice.
@@ -98,7 +99,7 @@ spec fn has_saved_nothing_from(seed: Int) -> Bool {
   every Recipe.save(recipe, _, _) returned _ { recipe.seed < seed }
 }
 
-// Goes up through the seeds, and skips any that has no puzzle, or one that it has already saved.
+// Saves and lists each puzzle as soon as it's found.
 fn save_batch(first: Recipe, count: Count, folder: Path) {
   claim if succeeds { Recipe.save.calls.size == count and Recipe.save never failed }
 
@@ -112,24 +113,19 @@ fn save_batch(first: Recipe, count: Count, folder: Path) {
 
   io.make_folders(folder)
   destinations.check(first.necklace_file(folder))
-  var saved = Set<Puzzle>(), skips = 0
-  for seed in first.seed..=Int.max_value() {
-    invariant Recipe.save.calls.size == saved.size < count and Recipe.save never failed
-    invariant every puzzle: Puzzle { saved.has(puzzle) == has_saved(puzzle) }
-    invariant seed == next_seed(first) and has_saved_every_puzzle(first, seed)
-    invariant 0 <= skips <= seed - first.seed and has_saved_nothing_from(seed - skips)
+  var search = Search(first.seed)
+  for saved in 0..count {
+    invariant Recipe.save.calls.size == saved and Recipe.save never failed
+    invariant every puzzle: Puzzle { search.found.has(puzzle) == has_saved(puzzle) }
+    invariant first.seed <= next_seed(first) == search.last_tried + 1
+    invariant has_saved_every_puzzle(first, next_seed(first))
+    invariant has_saved_nothing_from(next_seed(first))
 
-    if maker.make(first.extent, first.grade, seed) is some(solved) and saved.add(solved.puzzle) {
-      Recipe { ..first, seed }.save(solved, folder)
-      if saved.size == count { return }
-      skips = 0
-    } else {
-      skips += 1
-      if skips == max_skips { break }
-    }
+    (recipe, solved) = search.next(first.extent, first.grade) else fail error.other(
+      "saved {saved} of {count}, and then found no new puzzle. Try a larger grid"
+    )
+    recipe.save(solved, folder)
   }
-
-  fail error.other("saved {saved.size} of {count}, and then found no new puzzle. Try a larger grid")
 }
 
 fn wrong_option(message: LogLine) -> cli.Error { cli.invalid("pearls", message) }
@@ -172,9 +168,7 @@ fn read_sections(words: SectionWords, first: Seed) -> List<Section> {
     fail wrong_option("a book holds at most {max_puzzles} puzzles, and this one has {count}")
   }
 
-  if first.checked_add(count - 1) is none {
-    fail wrong_option("the book goes past the largest seed")
-  }
+  if seeds.would_run_out(first, count) { fail wrong_option("the book goes past the largest seed") }
 
   asked
 }
@@ -243,7 +237,7 @@ fn main() -> u8 {
     :necklace => io.write_stdout(recipe.necklace_svg(recipe.make()))
     :steps => io.write_stdout(walkthrough.explain(recipe.make(), recipe.caption()))
     :save(folder, batch) => {
-      if recipe.seed.checked_add(batch.count - 1) is none {
+      if seeds.would_run_out(recipe.seed, batch.count) {
         return cli.report(wrong_option("--count goes past the largest seed"))
       }
 

@@ -9,9 +9,6 @@ import ./solver { Solved }
 
 pub type Seed = Int where it >= 0
 
-// A small grid has few puzzles, so a search gives up after skipping this many seeds in a row.
-pub const max_skips = 10
-
 pub data Recipe { extent: Extent, grade: Grade, seed: Seed }
 
 pub fn Recipe.caption(self) -> Text {
