@@ -1,21 +1,19 @@
 // The command line: it makes puzzles, and prints or saves them.
 import cli
-import error
 import io
 import system
-import ./booklet
-import ./books
+import ./book_command { BookOrder, save_book }
 import ./deductions { Grade }
 import ./destinations
 import ./grid { Extent }
 import ./layouts { Paper }
 import ./maker
-import ./plans { Plan }
-import ./puzzles { Puzzle }
 import ./recipes { Recipe, Seed }
+import ./save_command { BatchSize, save_batch }
 import ./sections { Section, max_puzzles }
-import ./seeds { Search }
+import ./seeds
 import ./walkthrough
+import ./warnings
 
 // A run never saves the same puzzle twice.
 claim before Recipe.save(_, solved, _) {
@@ -61,7 +59,7 @@ type Command =
   | book(file: cli.File, section: SectionWords, Printing)
 
 data Batch {
-  count: Count = 1,  // how many different puzzles to save, going up through the seeds
+  count: BatchSize = 1,  // how many different puzzles to save, going up through the seeds
 }
 
 Batch is cli.Cli
@@ -80,53 +78,6 @@ Printing is cli.Cli { paper as "--paper" }
 // A black pearl needs three squares each way, and a side above 60 is taken for a slip of the
 // finger.
 type Side = Int where 3 <= it <= 60
-type Count = Int where it >= 1
-
-spec fn has_saved(puzzle: Puzzle) -> Bool {
-  any Recipe.save(_, solved, _) returned _ { solved.puzzle == puzzle }
-}
-
-// The first seed that a batch hasn't tried.
-spec fn next_seed(first: Recipe) -> Int { first.seed + maker.make.calls.size }
-
-spec fn has_saved_every_puzzle(first: Recipe, end_seed: Int) -> Bool {
-  every seed in first.seed..end_seed {
-    if maker.make(first.extent, first.grade, seed) is some(solved) { has_saved(solved.puzzle) }
-  }
-}
-
-spec fn has_saved_nothing_from(seed: Int) -> Bool {
-  every Recipe.save(recipe, _, _) returned _ { recipe.seed < seed }
-}
-
-// Saves and lists each puzzle as soon as it's found.
-fn save_batch(first: Recipe, count: Count, folder: Path) {
-  claim if succeeds { Recipe.save.calls.size == count and Recipe.save never failed }
-
-  // Unless a file can't be written, it passes over no new puzzle, and it only gives up at the
-  // largest seed or after ten seeds that it didn't save.
-  claim fails io.Error(_) or has_saved_every_puzzle(first, next_seed(first))
-  claim succeeds
-    or fails io.Error(_)
-    or next_seed(first) > Int.max_value()
-    or (next_seed(first) - 10 >= first.seed and has_saved_nothing_from(next_seed(first) - 10))
-
-  io.make_folders(folder)
-  destinations.check(first.necklace_file(folder))
-  var search = Search(first.seed)
-  for saved in 0..count {
-    invariant Recipe.save.calls.size == saved and Recipe.save never failed
-    invariant every puzzle: Puzzle { search.found.has(puzzle) == has_saved(puzzle) }
-    invariant first.seed <= next_seed(first) == search.last_tried + 1
-    invariant has_saved_every_puzzle(first, next_seed(first))
-    invariant has_saved_nothing_from(next_seed(first))
-
-    (recipe, solved) = search.next(first.extent, first.grade) else fail error.other(
-      "saved {saved} of {count}, and then found no new puzzle. Try a larger grid"
-    )
-    recipe.save(solved, folder)
-  }
-}
 
 fn wrong_option(message: LogLine) -> cli.Error { cli.invalid("pearls", message) }
 
@@ -173,43 +124,6 @@ fn read_sections(words: SectionWords, first: Seed) -> List<Section> {
   asked
 }
 
-fn save_book(asked: [Section], first: Seed, printing: Printing, file: Path) {
-  // The one write is of a whole book, and nothing is printed until it has succeeded.
-  claim never uses files except [destinations.check, io.save]
-  claim io.save.calls.size <= 1
-  claim before io.save(path, _, _) { path == file and books.collect returned _ }
-  claim before io.write_stdout(_) { io.save returned _ }
-
-  // A book succeeds just when it has been saved.
-  claim succeeds == (io.save returned _)
-
-  // No warning or puzzle comes until the file has been checked.
-  claim before io.print_error(_) { destinations.check(file) returned _ }
-  claim before maker.make(_, _, _) { destinations.check(file) returned _ }
-
-  destinations.check(file)
-  if asked.any(section => section.extent.area() > max_quick_area) {
-    warn_of_large_grid()
-  } else if asked.sum(section => section.extent.area() * section.count) > max_quick_book_area {
-    io.print_error("pearls: a book this large may take minutes or much longer")
-  }
-
-  book = books.collect(asked, first)
-  plan = Plan.of(book.entries, printing.save_paper)
-  io.save(file, booklet.html(book.entries, plan, printing.paper))
-  io.write_stdout(plan.listing(book.entries)) catch e {
-    io.print_error("pearls: the book was saved, but its list was lost: {e}")
-  }
-}
-
-// A grid or a book of more squares than these gets a warning.
-const max_quick_area = 400
-const max_quick_book_area = 2000
-
-fn warn_of_large_grid() {
-  io.print_error("pearls: a grid this large may take minutes or much longer")
-}
-
 // Names an option that was given, of those that a book's sections stand in for.
 fn Options.grid_option(self) -> Str? {
   if @width is not none { return "--width" }
@@ -230,7 +144,7 @@ fn main() -> u8 {
     seed: options.seed else Random.below(1_000_000_000),
   }
 
-  if recipe.extent.area() > max_quick_area { warn_of_large_grid() }
+  warnings.warn_of_grid(recipe.extent)
 
   match options.command {
     :puzzle => io.write_stdout(recipe.puzzle_svg(recipe.make()))
@@ -246,7 +160,11 @@ fn main() -> u8 {
     :book(file, words, printing) => {
       if sections.begins_like_one(file.text()) { return cli.report(section_for_file(file.text())) }
       asked = read_sections(words, recipe.seed) catch e { return cli.report(e) }
-      save_book(asked, recipe.seed, printing, file.path())
+      Printing { paper, save_paper } = printing
+      save_book(
+        BookOrder { sections: asked, first_seed: recipe.seed, paper, save_paper },
+        file.path(),
+      )
     }
   }
 

@@ -1,7 +1,10 @@
 // These tests run the real main on a simulated machine.
 import file_details
 import server/scenarios { CommandResult, read_file, run_command, write_file }
+import ./booklet
+import ./books
 import ./pictures
+import ./plans { Plan }
 import ./reader
 import ./samples
 import ./solver { Solved }
