@@ -1,12 +1,16 @@
 // These tests run the real main on a simulated machine.
 import file_details
+import system
 import server/scenarios { CommandResult, read_file, run_command, write_file }
 import ./booklet
 import ./books
+import ./deductions { Grade }
+import ./layouts { Paper }
 import ./pictures
 import ./plans { Plan }
 import ./reader
 import ./samples
+import ./sections { Section }
 import ./solver { Solved }
 import ./viewer
 
@@ -663,8 +667,14 @@ test "a book's file may have any other name" with scenarios {
   })
 }
 
-test "a book may have 500 puzzles, and end on the largest seed" {
-  expect read_sections(["easy:7x7:300", "medium:7x7:200"], Int.max_value() - 499).size == 2
+// The missing folder stops it, but only once its options have been accepted.
+test "a book may have 500 puzzles, and end on the largest seed" with scenarios {
+  with_tool(() => {
+    stopped =
+      run_command("book nodir/x.html easy:7x7:300 medium:7x7:200 --seed {Int.max_value() - 499}")
+    stderr = "error: \"nodir/x.html\": no such file or folder\n"
+    expect stopped == CommandResult { exit_code: 1, stderr }
+  })
 }
 
 test "--save-paper moves the answers up, and makes the book a page shorter" with scenarios {
