@@ -16,6 +16,18 @@ import ./viewer
 
 fn with_tool(scene: fn()) { scenarios.run(main, autostart: false, scene) }
 
+fn files_on_disk() -> Map<Text, List<u8>> { scenarios.main_host().edit_disk(disk => disk.files) }
+
+// A wrong option gets one line, which has each of these complaints, and nothing is done.
+fn check_refusal(arguments: Str, complaints: [Str]) {
+  with_tool(() => {
+    refusal = run_command(arguments)
+    expect refusal.exit_code == 2 and refusal.stdout == "" and files_on_disk().is_empty()
+    expect refusal.stderr.lines().size == 1
+    for complaint in complaints { expect refusal.stderr.contains(complaint) }
+  })
+}
+
 // It comes straight from the maker, so that an option can't be lost on the way there unnoticed.
 fn sample() -> Solved { samples.made(6, 5, :hard, 7) }
 
@@ -103,33 +115,19 @@ test "without a seed, each run makes a new puzzle" with scenarios {
 
 test "a wrong option is refused" with scenarios {
   option = each("--width 2", "--height 0", "--width 1000001", "--grade cruel", "--seed -1")
-  with_tool(() => {
-    refusal = run_command("puzzle {option}")
-    expect refusal.exit_code == 2 and refusal.stdout == ""
-    expect refusal.stderr.contains(option.cut(' ').0)
-  })
+  check_refusal("puzzle {option}", [option.cut(' ').0])
 }
 
 // The grid is small the other way, so that this ends soon even if the side is accepted.
 test "a side of 61 is refused" with scenarios {
   (option, other) = each(("--width", "--height"), ("--height", "--width"))
-  with_tool(() => {
-    refusal = run_command("puzzle --grade easy --seed 1 {option} 61 {other} 3")
-    expect refusal.exit_code == 2 and refusal.stdout == "" and refusal.stderr.contains(option)
-  })
+  check_refusal("puzzle --grade easy --seed 1 {option} 61 {other} 3", [option])
 }
 
 test "the limit on a side is in the help, and holds for save too" with scenarios {
-  with_tool(() => {
-    expect run_command("--help").stdout.count("(3 to 60)") == 2
-    for (arguments, option) in [
-      ("puzzle --width 61", "--width"),
-      ("save book --width 10 --height 100000", "--height"),
-    ] {
-      refusal = run_command(arguments)
-      expect refusal.exit_code == 2 and refusal.stdout == "" and refusal.stderr.contains(option)
-    }
-  })
+  with_tool(() => { expect run_command("--help").stdout.count("(3 to 60)") == 2 })
+  check_refusal("puzzle --width 61", ["--width"])
+  check_refusal("save book --width 10 --height 100000", ["--height"])
 }
 
 const warning = "pearls: a grid this large may take minutes or much longer\n"
@@ -143,10 +141,10 @@ test "a grid of more than 400 squares gets a warning, and is then made" with sce
 }
 
 test "save warns of a large grid before it refuses a count" with scenarios {
+  stderr = "{warning}pearls: --count goes past the largest seed (see --help)\n"
   with_tool(() => {
     refusal = run_command("save out --width 30 --seed {Int.max_value()} --count 2")
-    expect refusal.exit_code == 2 and refusal.stdout == "" and files_on_disk().is_empty()
-    expect refusal.stderr.starts_with(warning) and refusal.stderr.contains("the largest seed")
+    expect refusal == CommandResult { exit_code: 2, stderr } and files_on_disk().is_empty()
   })
 }
 
@@ -257,7 +255,7 @@ fn check_batch(grade: Grade, width: Int, height: Int, first: Int, count: Int) {
     }
 
     expect run_command("save book {options} --seed {first} --count {count}") == expected
-    expect scenarios.main_host().edit_disk(disk => disk.files) == files
+    expect files_on_disk() == files
   })
 }
 
@@ -278,53 +276,57 @@ test "a batch may use the largest seed, and gives up there" with scenarios {
 // Seeds 116 to 125 are repeats, and 126 would be new.
 test "a batch gives up after exactly ten skips" with scenarios { check_batch(:easy, 3, 3, 96, 14) }
 
-test "book lists its puzzles with their pages" with scenarios {
+test "book lists its puzzles with their pages, and --save-paper moves the answers up"
+    with scenarios {
   set_time_limit(120s)
+  (option, first_answers) = each(("", 8), (" --save-paper", 7))
   stdout = """
-    1. easy-7x7-1: page 2, answer on page 8
-    2. easy-7x7-2: page 2, answer on page 8
-    3. easy-7x7-3: page 2, answer on page 8
-    4. easy-7x7-4: page 2, answer on page 8
-    5. easy-7x7-5: page 2, answer on page 8
-    6. easy-7x7-6: page 2, answer on page 8
-    7. easy-7x7-7: page 3, answer on page 8
-    8. medium-10x10-8: page 4, answer on page 8
-    9. medium-10x10-9: page 4, answer on page 8
-    10. medium-10x10-10: page 4, answer on page 8
-    11. medium-10x10-11: page 4, answer on page 8
-    12. medium-10x10-12: page 5, answer on page 8
-    13. hard-8x8-13: page 6, answer on page 9
-    9 pages
+    1. easy-7x7-1: page 2, answer on page {first_answers}
+    2. easy-7x7-2: page 2, answer on page {first_answers}
+    3. easy-7x7-3: page 2, answer on page {first_answers}
+    4. easy-7x7-4: page 2, answer on page {first_answers}
+    5. easy-7x7-5: page 2, answer on page {first_answers}
+    6. easy-7x7-6: page 2, answer on page {first_answers}
+    7. easy-7x7-7: page 3, answer on page {first_answers}
+    8. medium-10x10-8: page 4, answer on page {first_answers}
+    9. medium-10x10-9: page 4, answer on page {first_answers}
+    10. medium-10x10-10: page 4, answer on page {first_answers}
+    11. medium-10x10-11: page 4, answer on page {first_answers}
+    12. medium-10x10-12: page 5, answer on page {first_answers}
+    13. hard-8x8-13: page 6, answer on page {first_answers + 1}
+    {first_answers + 1} pages
 
     """
   with_tool(() => {
-    made = run_command("book gift.html easy:7x7:7 medium:10x10:5 hard:8x8:1 --seed 1")
+    made = run_command("book gift.html easy:7x7:7 medium:10x10:5 hard:8x8:1 --seed 1{option}")
     expect made == CommandResult { stdout }
   })
 }
 
-test "each section of a book has the layout that fits it" with scenarios {
+test "each section of a book has the layout that fits it, with --save-paper or without"
+    with scenarios {
   set_time_limit(120s)
+  (option, first_answers) = each(("", 9), (" --save-paper", 8))
   stdout = """
-    1. easy-12x9-40: page 2, answer on page 9
-    2. easy-12x9-41: page 2, answer on page 9
-    3. easy-12x9-42: page 2, answer on page 9
-    4. easy-12x9-43: page 2, answer on page 9
-    5. easy-12x9-44: page 2, answer on page 10
-    6. easy-13x9-45: page 3, answer on page 10
-    7. easy-13x9-46: page 3, answer on page 10
-    8. easy-13x9-47: page 4, answer on page 10
-    9. easy-12x15-48: page 5, answer on page 11
-    10. easy-12x15-49: page 5, answer on page 11
-    11. easy-12x15-50: page 5, answer on page 11
-    12. easy-4x16-51: page 6, answer on page 11
-    13. easy-4x16-52: page 7, answer on page 12
-    12 pages
+    1. easy-12x9-40: page 2, answer on page {first_answers}
+    2. easy-12x9-41: page 2, answer on page {first_answers}
+    3. easy-12x9-42: page 2, answer on page {first_answers}
+    4. easy-12x9-43: page 2, answer on page {first_answers}
+    5. easy-12x9-44: page 2, answer on page {first_answers + 1}
+    6. easy-13x9-45: page 3, answer on page {first_answers + 1}
+    7. easy-13x9-46: page 3, answer on page {first_answers + 1}
+    8. easy-13x9-47: page 4, answer on page {first_answers + 1}
+    9. easy-12x15-48: page 5, answer on page {first_answers + 2}
+    10. easy-12x15-49: page 5, answer on page {first_answers + 2}
+    11. easy-12x15-50: page 5, answer on page {first_answers + 2}
+    12. easy-4x16-51: page 6, answer on page {first_answers + 2}
+    13. easy-4x16-52: page 7, answer on page {first_answers + 3}
+    {first_answers + 3} pages
 
     """
   with_tool(() => {
     made = run_command(
-      "book gift.html easy:12x9:5 easy:13x9:3 easy:12x15:3 easy:4x16:2 --seed 40 --paper letter"
+      "book gift.html easy:12x9:5 easy:13x9:3 easy:12x15:3 easy:4x16:2 --seed 40 --paper letter{option}"
     )
     expect made == CommandResult { stdout }
   })
@@ -441,8 +443,6 @@ test "a fresh book is new, and each of its captions remakes the puzzle below it"
   })
 }
 
-fn files_on_disk() -> Map<Text, List<u8>> { scenarios.main_host().edit_disk(disk => disk.files) }
-
 test "a book that gives up says how far it got, and writes nothing" with scenarios {
   stderr =
     "error: found 17 of 32, and then no new puzzle for section 2, easy:3x3:30. Try a larger grid\n"
@@ -464,11 +464,20 @@ test "a book that gives up leaves its name free for a folder" with scenarios {
   })
 }
 
-test "a book that can't be written prints no list" with scenarios {
+// A full disk gets past the early check, as the book that gives up shows, so it's the write that
+// fails.
+test "a book that can't be written prints no list, and leaves the files as they were"
+    with scenarios {
+  has_old_file = each(true, false)
   with_tool(() => {
-    failure = run_command("book missing/gift.html easy:5x5:1")
-    expect failure.exit_code == 1 and failure.stdout == ""
-    expect failure.stderr.contains("missing/gift.html")
+    if has_old_file { write_file("gift.html", "mine") }
+    before = files_on_disk()
+    scenarios.main_host().edit_disk(disk => { disk.free_bytes = 1000 })
+    expect run_command("book gift.html easy:3x3:30 --seed 0").stderr.contains("found 15 of 30")
+
+    failure = run_command("book gift.html easy:5x5:1")
+    stderr = "error: \"gift.html\": the disk is full\n"
+    expect failure == CommandResult { exit_code: 1, stderr } and files_on_disk() == before
   })
 }
 
@@ -589,11 +598,7 @@ test "a wrong option for a book is refused before any work or warning" with scen
     ("easy:7x7:2 --height 10", "--height"),
     ("easy:7x7:2 --count 2", "--count"),
   )
-  with_tool(() => {
-    refusal = run_command("book gift.html {arguments}")
-    expect refusal.exit_code == 2 and refusal.stdout == "" and files_on_disk().is_empty()
-    expect refusal.stderr.lines().size == 1 and refusal.stderr.contains(complaint)
-  })
+  check_refusal("book gift.html {arguments}", [complaint])
 }
 
 // Each case has more than one fault.
@@ -608,11 +613,7 @@ test "a book's faults are reported in a set order" with scenarios {
     ("gift.html easy:7x7:500 easy:7x7:1 --seed {Int.max_value()}", "at most 500"),
     ("nodir/x.html easy:7x33:1", `"easy:7x33:1"`),
   )
-  with_tool(() => {
-    refusal = run_command("book {arguments}")
-    expect refusal.exit_code == 2 and refusal.stdout == "" and files_on_disk().is_empty()
-    expect refusal.stderr.lines().size == 1 and refusal.stderr.contains(complaint)
-  })
+  check_refusal("book {arguments}", [complaint])
 }
 
 test "a section in place of a book's file is a wrong option" with scenarios {
@@ -623,12 +624,7 @@ test "a section in place of a book's file is a wrong option" with scenarios {
     ("easy:7x7:6", "gift.html"),
     ("easy:7x7:6", ""),
   )
-  with_tool(() => {
-    refusal = run_command("book --seed 1 {file} {rest}")
-    expect refusal.exit_code == 2 and refusal.stdout == "" and files_on_disk().is_empty()
-    expect refusal.stderr.lines().size == 1 and refusal.stderr.contains("\"{file}\"")
-    expect refusal.stderr.contains("the file's name comes first")
-  })
+  check_refusal("book --seed 1 {file} {rest}", ["\"{file}\"", "the file's name comes first"])
 }
 
 // Files, options and sections come in every order, and any of them may be left out.
@@ -674,58 +670,6 @@ test "a book may have 500 puzzles, and end on the largest seed" with scenarios {
       run_command("book nodir/x.html easy:7x7:300 medium:7x7:200 --seed {Int.max_value() - 499}")
     stderr = "error: \"nodir/x.html\": no such file or folder\n"
     expect stopped == CommandResult { exit_code: 1, stderr }
-  })
-}
-
-test "--save-paper moves the answers up, and makes the book a page shorter" with scenarios {
-  set_time_limit(120s)
-  stdout = """
-    1. easy-7x7-1: page 2, answer on page 7
-    2. easy-7x7-2: page 2, answer on page 7
-    3. easy-7x7-3: page 2, answer on page 7
-    4. easy-7x7-4: page 2, answer on page 7
-    5. easy-7x7-5: page 2, answer on page 7
-    6. easy-7x7-6: page 2, answer on page 7
-    7. easy-7x7-7: page 3, answer on page 7
-    8. medium-10x10-8: page 4, answer on page 7
-    9. medium-10x10-9: page 4, answer on page 7
-    10. medium-10x10-10: page 4, answer on page 7
-    11. medium-10x10-11: page 4, answer on page 7
-    12. medium-10x10-12: page 5, answer on page 7
-    13. hard-8x8-13: page 6, answer on page 8
-    8 pages
-
-    """
-  with_tool(() => {
-    made = run_command("book gift.html easy:7x7:7 medium:10x10:5 hard:8x8:1 --seed 1 --save-paper")
-    expect made == CommandResult { stdout }
-  })
-}
-
-test "--save-paper works on letter paper, with every layout" with scenarios {
-  set_time_limit(120s)
-  stdout = """
-    1. easy-12x9-40: page 2, answer on page 8
-    2. easy-12x9-41: page 2, answer on page 8
-    3. easy-12x9-42: page 2, answer on page 8
-    4. easy-12x9-43: page 2, answer on page 8
-    5. easy-12x9-44: page 2, answer on page 9
-    6. easy-13x9-45: page 3, answer on page 9
-    7. easy-13x9-46: page 3, answer on page 9
-    8. easy-13x9-47: page 4, answer on page 9
-    9. easy-12x15-48: page 5, answer on page 10
-    10. easy-12x15-49: page 5, answer on page 10
-    11. easy-12x15-50: page 5, answer on page 10
-    12. easy-4x16-51: page 6, answer on page 10
-    13. easy-4x16-52: page 7, answer on page 11
-    11 pages
-
-    """
-  with_tool(() => {
-    made = run_command(
-      "book gift.html easy:12x9:5 easy:13x9:3 easy:12x15:3 easy:4x16:2 --seed 40 --save-paper --paper letter"
-    )
-    expect made == CommandResult { stdout }
   })
 }
 
@@ -797,8 +741,7 @@ test "--save-paper is in book's help, and is a wrong option for any other comman
   command = each("puzzle", "necklace", "steps", "save out")
   with_tool(() => {
     expect run_command("book --help").stdout.contains("--save-paper")
-    refusal = run_command("{command} --seed 1 --save-paper")
-    expect refusal.exit_code == 2 and refusal.stdout == "" and files_on_disk().is_empty()
-    expect refusal.stderr.contains("--save-paper")
   })
+
+  check_refusal("{command} --seed 1 --save-paper", ["--save-paper"])
 }
