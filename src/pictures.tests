@@ -1,9 +1,12 @@
+import server/scenarios { run_command }
 import ./deductions { Grade }
 import ./grid { Direction }
+import ./main { with_tool }
 import ./model
 import ./puzzles { Pearl }
+import ./recipes { Recipe }
 import ./samples { drawn, made, walk }
-import ./viewer { Page, Point, view }
+import ./viewer { Page, Point, view, view_pasted }
 
 test "a puzzle's picture has each pearl in its square, and no string" {
   svg = puzzle_svg(drawn("x... .... ..o."), "easy")
@@ -172,4 +175,40 @@ test "the grid lies within the page, below a caption that can be read" {
   }
 
   expect sight.corner.y > top
+}
+
+// Both pictures of some recipes, of which many differ in just one of grade, width, height and seed.
+fn gallery() -> List<Text> {
+  var svgs = List<Text>()
+  for grade in [Grade.easy, :medium] {
+    for (width, height) in [(5, 5), (5, 6), (6, 5)] {
+      for seed in [1, 11] {
+        recipe = Recipe { extent: Extent { width, height }, grade, seed }
+        solved = recipe.make()
+        svgs.extend([recipe.puzzle_svg(solved), recipe.necklace_svg(solved)])
+      }
+    }
+  }
+
+  svgs
+}
+
+// Every picture comes after every other, and after a copy of itself.
+test "pictures that are pasted into one web page each look as they do alone" {
+  svgs = if each(true, false) { gallery() } else { gallery().reversed() }
+  for at, pasted in view_pasted(svgs + svgs) { expect pasted == view(svgs[at % svgs.size]) }
+}
+
+// Even a part that's the same in both isn't safe to share, since a browser won't paint with one
+// from a picture that's hidden.
+test "no two pictures have an id in common" {
+  ids = gallery().flat_map(svg => svg.split_text(` id="`).list()[1..].map(rest => rest.cut('"').0))
+  expect Set.of(ids).size == ids.size
+}
+
+test "two necklaces in one web page each show their own string" with scenarios {
+  with_tool(() => {
+    svgs = [1, 2].map(seed => run_command("necklace --grade easy --width 6 --seed {seed}").stdout)
+    expect view_pasted(svgs)[1] == view(svgs[1])
+  })
 }
