@@ -1,9 +1,8 @@
 // The pieces of a printed page, in black and gray. Lengths are in hundredths of a millimeter.
 import markup
-import ./grid { Square }
+import ./grid_drawing { flat_pearls, rulings, string_path }
 import ./layouts { Area }
 import ./loops { Loop }
-import ./pictures
 import ./puzzles { Puzzle }
 
 // A point is 35.3 of these units, so the smallest is 9 points.
@@ -25,21 +24,9 @@ pub fn words(text: Str, font: Font, anchor: Anchor, x: Int, y: Int) -> Html {
     """
 }
 
-fn center(square: Square, side: Int) -> (Int, Int) {
-  (square.x * side + side / 2, square.y * side + side / 2)
-}
-
 fn string_line(string: Loop, side: Int) -> Html {
-  var path = ""
-  for at, square in string.squares {
-    if not string.bends_at(at) { continue }
-    (x, y) = center(square, side)
-    command = if path.is_empty() { "M" } else { "L" }
-    path.add("{command}{x} {y}")
-  }
-
   """
-    <path d="{path}Z" fill="none" stroke="black" stroke-width="{side / 9}" stroke-linejoin="round"/>
+    <path d="{string_path(string, side)}" fill="none" stroke="black" stroke-width="{side / 9}" stroke-linejoin="round"/>
 
     """
 }
@@ -48,20 +35,11 @@ fn string_line(string: Loop, side: Int) -> Html {
 pub fn diagram(puzzle: Puzzle, string: Loop?, frame: Area) -> Html {
   side = frame.width / puzzle.extent().width
   line: Html = if string is some(drawn) { string_line(drawn, side) } else { "" }
-  var pearls = List<Html>()
-  for square in puzzle.extent().squares() {
-    pearl = puzzle.pearl(square) else continue
-    (x, y) = center(square, side)
-    pearls.push("<circle cx=\"{x}\" cy=\"{y}\" r=\"{side * 5 / 16}\" fill=\"{pearl.name}\"/>\n")
-  }
-
   """
     <g transform="translate({frame.left} {frame.top})">
-    <path d="{pictures.rulings(puzzle.extent(), side)}" fill="none" stroke="#999999" stroke-width="15"/>
+    <path d="{rulings(puzzle.extent(), side)}" fill="none" stroke="#999999" stroke-width="15"/>
     <rect width="{frame.width}" height="{frame.height}" fill="none" stroke="#555555" stroke-width="35"/>
-    {line}<g stroke="black" stroke-width="{side / 20}">
-    {pearls}</g>
-    </g>
+    {line}{flat_pearls(puzzle, side)}</g>
 
     """
 }

@@ -1,21 +1,18 @@
 // Draws a puzzle for printing, and its answer as a necklace on velvet.
 import markup
 import sha256
-import ./grid { Extent, Square }
-import ./loops { Loop, after, prior }
-import ./puzzles { Puzzle }
+import ./grid { Extent }
+import ./grid_drawing { Disc, flat_pearls, rulings, string_path }
+import ./loops { Loop }
+import ./puzzles { Pearl, Puzzle }
 
 // These lengths are in pixels.
 const cell = 48
 const margin = 40
 const heading = 84
 const least_width = 400  // A narrow grid still needs room for its caption.
-const pearl_radius = 15
 
 fn page_width(extent: Extent) -> Int { max(extent.width * cell + 2 * margin, least_width) }
-
-// Positions are measured from the grid's top left corner.
-fn center(square: Square) -> (Int, Int) { (square.x * cell + cell / 2, square.y * cell + cell / 2) }
 
 fn page(extent: Extent, caption: Str, paper: Str, ink: Str, drawing: Html) -> Text {
   width = page_width(extent)
@@ -36,15 +33,6 @@ fn page(extent: Extent, caption: Str, paper: Str, ink: Str, drawing: Html) -> Te
   svg.text()
 }
 
-// Returns the path of the lines between the squares, for squares of this side.
-pub fn rulings(extent: Extent, side: Int) -> Text {
-  var path = ""
-  for x in 1..extent.width { path.add("M{x * side} 0v{extent.height * side}") }
-  for y in 1..extent.height { path.add("M0 {y * side}h{extent.width * side}") }
-
-  path
-}
-
 fn grid_lines(extent: Extent, line: Str, frame: Str) -> Html {
   width = extent.width * cell
   height = extent.height * cell
@@ -57,15 +45,8 @@ fn grid_lines(extent: Extent, line: Str, frame: Str) -> Html {
 
 // Flat black and white, so that it prints well and takes a pencil.
 pub fn puzzle_svg(puzzle: Puzzle, caption: Str) -> Text {
-  var pearls = List<Html>()
-  for square in puzzle.extent().squares() {
-    pearl = puzzle.pearl(square) else continue
-    (x, y) = center(square)
-    pearls.push("<circle cx=\"{x}\" cy=\"{y}\" r=\"{pearl_radius}\" fill=\"{pearl.name}\"/>\n")
-  }
-
   lines = grid_lines(puzzle.extent(), "#a8a8a8", "black")
-  drawing: Html = "{lines}<g stroke=\"black\" stroke-width=\"2\">\n{pearls}</g>\n"
+  drawing: Html = "{lines}{flat_pearls(puzzle, cell)}"
   page(puzzle.extent(), caption, "white", "black", drawing)
 }
 
@@ -89,31 +70,12 @@ fn luster(suffix: Int) -> Html {
     """
 }
 
-// Returns the point that's this far from a square's center, toward a neighbor.
-fn toward(square: Square, neighbor: Square, distance: Int) -> Text {
-  (x, y) = center(square)
-  "{x + (neighbor.x - square.x) * distance} {y + (neighbor.y - square.y) * distance}"
-}
-
-// Runs from bend to bend, and rounds each one so that the string looks laid down.
-fn string_path(string: Loop) -> Text {
-  size = string.squares.size
-  var path = ""
-  for at, square in string.squares {
-    if not string.bends_at(at) { continue }
-    (x, y) = center(square)
-    from = toward(square, string.squares[prior(size, at)], corner_radius)
-    to = toward(square, string.squares[after(size, at)], corner_radius)
-    command = if path.is_empty() { "M" } else { "L" }
-    path.add("{command}{from}Q{x} {y} {to}")
-  }
-
-  path + "Z"
-}
+// The bends are rounded, so that the string looks laid down.
+fn thread_path(string: Loop) -> Text { string_path(string, cell, corner_radius) }
 
 // A gold thread with its shadow. The small beads are dashes of no length with round ends.
 fn chain(string: Loop, suffix: Int) -> Html {
-  path = string_path(string)
+  path = thread_path(string)
   """
     <defs><path id="string-{suffix}" d="{path}" pathLength="{string.squares.size * cell}"/></defs>
     <g fill="none" stroke-linecap="round">
@@ -129,26 +91,25 @@ fn chain(string: Loop, suffix: Int) -> Html {
     """
 }
 
+fn lustrous_pearl(pearl: Pearl, disc: Disc, suffix: Int) -> Html {
+  Disc { x, y, radius } = disc
+  """
+    <circle cx="{x + 2}" cy="{y + 3}" r="{radius}" fill="{shadow}" opacity="0.5"/>
+    <circle cx="{x}" cy="{y}" r="{radius}" fill="url(#{pearl.name}-{suffix})"/>
+
+    """
+}
+
 // Pictures that are pasted into one web page share its ids, so each of a necklace's ends in this
 // number. It's a hash, since the same necklace always has to be the same text.
 fn id_suffix(answer: Loop, caption: Str) -> Int {
-  hash = sha256.sha256(caption + string_path(answer))
+  hash = sha256.sha256(caption + thread_path(answer))
   Int((hash.be64(0) else panic("a hash has 32 bytes")) >> 1)
 }
 
 pub fn necklace_svg(puzzle: Puzzle, answer: Loop, caption: Str) -> Text {
   suffix = id_suffix(answer, caption)
-  var pearls = List<Html>()
-  for square in puzzle.extent().squares() {
-    pearl = puzzle.pearl(square) else continue
-    (x, y) = center(square)
-    pearls.push("""
-      <circle cx="{x + 2}" cy="{y + 3}" r="{pearl_radius}" fill="{shadow}" opacity="0.5"/>
-      <circle cx="{x}" cy="{y}" r="{pearl_radius}" fill="url(#{pearl.name}-{suffix})"/>
-
-      """)
-  }
-
+  pearls = grid_drawing.pearls(puzzle, cell, (pearl, disc) => lustrous_pearl(pearl, disc, suffix))
   lines = grid_lines(puzzle.extent(), "#8a3049", "#a9605c")
   drawing: Html = "{luster(suffix)}{lines}{chain(answer, suffix)}{pearls}"
   page(puzzle.extent(), caption, "#761f38", "#f3dca4", drawing)

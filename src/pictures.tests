@@ -1,9 +1,8 @@
 import server/scenarios { run_command }
 import ./deductions { Grade }
-import ./grid { Direction }
+import ./grid { Direction, Square }
 import ./main { with_tool }
 import ./model
-import ./puzzles { Pearl }
 import ./recipes { Recipe }
 import ./samples { drawn, made, walk }
 import ./viewer { Page, Point, view, view_pasted }
