@@ -1,7 +1,7 @@
 // The `book` command, which finds a book's puzzles, lays them out, saves it and lists its pages.
 import io
-import ./booklet
-import ./books
+import ./book_html
+import ./book_search
 import ./destinations
 import ./layouts { Paper }
 import ./maker
@@ -16,7 +16,7 @@ pub fn save_book(order: BookOrder, file: Path) {
   // The one write is of a whole book, and nothing is printed until it has succeeded.
   claim never uses files except [destinations.check, io.save]
   claim io.save.calls.size <= 1
-  claim before io.save(path, _, _) { path == file and books.collect returned _ }
+  claim before io.save(path, _, _) { path == file and book_search.collect returned _ }
   claim before io.write_stdout(_) { io.save returned _ }
 
   // A book succeeds just when it has been saved.
@@ -28,9 +28,9 @@ pub fn save_book(order: BookOrder, file: Path) {
 
   destinations.check(file)
   warnings.warn_of_book(order.sections)
-  book = books.collect(order.sections, order.first_seed)
+  book = book_search.collect(order.sections, order.first_seed)
   plan = Plan.of(book.entries, order.save_paper)
-  io.save(file, booklet.html(book.entries, plan, order.paper))
+  io.save(file, book_html.html(book.entries, plan, order.paper))
   io.write_stdout(plan.listing(book.entries)) catch e {
     io.print_error("pearls: the book was saved, but its list was lost: {e}")
   }

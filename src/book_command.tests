@@ -1,6 +1,6 @@
 import server/scenarios { CommandResult, read_file, run_command, write_file }
 import ./main { files_on_disk, with_tool }
-import ./pictures
+import ./standalone_pictures
 import ./reader
 import ./samples
 
@@ -89,11 +89,11 @@ test "book skips seed 15, which has the pearls of a puzzle two sections back" wi
 
 test "book replaces its file with the book that was asked for, on either paper" with scenarios {
   (option, paper) = each(("", Paper.a4), (" --paper a4", :a4), (" --paper letter", :letter))
-  entries = books.collect(samples.asking("easy:5x4:2 hard:6x5:1"), 5).entries
+  entries = book_search.collect(samples.asking("easy:5x4:2 hard:6x5:1"), 5).entries
   with_tool(() => {
     write_file("gift.html", "an older and much longer book ".repeat(1000))
     expect run_command("book gift.html easy:5x4:2 hard:6x5:1 --seed 5{option}").exit_code == 0
-    expect read_file("gift.html") == booklet.html(entries, Plan.of(entries), paper)
+    expect read_file("gift.html") == book_html.html(entries, Plan.of(entries), paper)
   })
 }
 
@@ -113,7 +113,7 @@ test "a fresh book is new, and each of its captions remakes the puzzle below it"
       caption = figure.label[2]
       [grade, _, width, _, height, _, _, seed] = caption.words().list() else panic("not a caption")
       remade = run_command("puzzle --grade {grade} --width {width} --height {height} --seed {seed}")
-      expect remade.stdout == pictures.puzzle_svg(figure.puzzle, caption)
+      expect remade.stdout == standalone_pictures.puzzle_svg(figure.puzzle, caption)
     }
   })
 }
@@ -134,13 +134,13 @@ test "a book only loses its page if that's asked for" with scenarios {
 
 test "--save-paper saves the shorter book, on either paper" with scenarios {
   paper = each(Paper.all)
-  entries = books.collect(samples.asking("easy:5x4:4 easy:3x16:1"), 5).entries
+  entries = book_search.collect(samples.asking("easy:5x4:4 easy:3x16:1"), 5).entries
   with_tool(() => {
     made =
       run_command("book gift.html --save-paper easy:5x4:4 easy:3x16:1 --seed 5 --paper {paper}")
     expect made.exit_code == 0 and made.stdout.ends_with("\n5 pages\n")
     expect read_file("gift.html")
-      == booklet.html(entries, Plan.of(entries, save_paper: true), paper)
+      == book_html.html(entries, Plan.of(entries, save_paper: true), paper)
   })
 }
 

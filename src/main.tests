@@ -1,7 +1,7 @@
 // These tests run the real main on a simulated machine. So do those of the options, the warnings
 // and the other commands, which are beside their own modules and use the helpers here.
 import server/scenarios { CommandResult, run_command }
-import ./pictures
+import ./standalone_pictures
 import ./samples
 import ./solver { Solved }
 
@@ -17,7 +17,7 @@ fn sample() -> Solved { samples.made(6, 5, :hard, 7) }
 const sample_options = "--width 6 --height 5 --grade hard --seed 7"
 
 test "puzzle prints the puzzle that the options ask for" with scenarios {
-  svg = pictures.puzzle_svg(sample().puzzle, "hard · 6 × 5 · seed 7")
+  svg = standalone_pictures.puzzle_svg(sample().puzzle, "hard · 6 × 5 · seed 7")
   with_tool(() => {
     expect run_command("puzzle {sample_options}") == CommandResult { stdout: svg }
   })
@@ -25,7 +25,7 @@ test "puzzle prints the puzzle that the options ask for" with scenarios {
 
 test "necklace prints that puzzle's answer" with scenarios {
   solved = sample()
-  svg = pictures.necklace_svg(solved.puzzle, solved.answer, "hard · 6 × 5 · seed 7")
+  svg = standalone_pictures.necklace_svg(solved.puzzle, solved.answer, "hard · 6 × 5 · seed 7")
   with_tool(() => {
     expect run_command("necklace {sample_options}") == CommandResult { stdout: svg }
   })
@@ -63,7 +63,7 @@ test "the default puzzle of seed 22 is still the one that was printed" with scen
     ...x......
     .........x
     """)
-  svg = pictures.puzzle_svg(printed, "medium · 10 × 10 · seed 22")
+  svg = standalone_pictures.puzzle_svg(printed, "medium · 10 × 10 · seed 22")
   with_tool(() => {
     expect run_command("puzzle --seed 22") == CommandResult { stdout: svg }
   })

@@ -1,6 +1,6 @@
 // Decides which page each puzzle and each answer is on. The drawing, the pages that it cites and
 // the printed list all come from this one plan.
-import ./books { Entry }
+import ./book_search { Entry }
 import ./layouts { Layout }
 
 // A place for one grid.

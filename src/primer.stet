@@ -1,6 +1,6 @@
 // A book's first page, which teaches the rules.
 import markup
-import ./diagrams { diagram, words }
+import ./page_parts { diagram, words }
 import ./grid { Extent, Square }
 import ./layouts { Area, Paper, mm }
 import ./loops { Loop }

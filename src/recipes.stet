@@ -4,7 +4,7 @@ import io
 import ./deductions { Grade }
 import ./grid { Extent }
 import ./maker
-import ./pictures
+import ./standalone_pictures
 import ./solver { Solved }
 
 pub type Seed = Int where it >= 0
@@ -26,11 +26,11 @@ pub fn Recipe.make(self) -> Solved {
 }
 
 pub fn Recipe.puzzle_svg(self, solved: Solved) -> Text {
-  pictures.puzzle_svg(solved.puzzle, @caption())
+  standalone_pictures.puzzle_svg(solved.puzzle, @caption())
 }
 
 pub fn Recipe.necklace_svg(self, solved: Solved) -> Text {
-  pictures.necklace_svg(solved.puzzle, solved.answer, @caption())
+  standalone_pictures.necklace_svg(solved.puzzle, solved.answer, @caption())
 }
 
 pub fn Recipe.necklace_file(self, folder: Path) -> Path { "{folder}/{@name()}-necklace.svg" }

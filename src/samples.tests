@@ -1,6 +1,6 @@
 // Short ways for tests to write their examples.
 import ./boards { Board }
-import ./books { Entry }
+import ./book_search { Entry }
 import ./deductions { Grade }
 import ./grid { Direction, Extent, Square }
 import ./loops { Loop }

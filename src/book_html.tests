@@ -1,4 +1,4 @@
-import ./books
+import ./book_search
 import ./loops { Loop }
 import ./model
 import ./puzzles { Pearl }
@@ -56,7 +56,7 @@ fn check_book(entries: [Entry], paper: Paper, signed: Int? = none) {
 
 test "read back from its pages, each answer solves its puzzle, and each cites the other's page" {
   set_time_limit(120s)
-  book = books.collect(asking("easy:6x5:7 hard:5x6:1 easy:13x3:3 medium:4x10:2"), 1)
+  book = book_search.collect(asking("easy:6x5:7 hard:5x6:1 easy:13x3:3 medium:4x10:2"), 1)
   check_book(book.entries, each(Paper.all))
 }
 
@@ -77,7 +77,7 @@ test "numbers of three digits fit too" {
 
 test "a book that saves paper says where its answers begin, and cites their new pages" {
   set_time_limit(120s)
-  book = books.collect(asking("easy:6x5:12 easy:13x3:1"), 1)
+  book = book_search.collect(asking("easy:6x5:12 easy:13x3:1"), 1)
   check_book(book.entries, each(Paper.all), signed: 5)
 }
 

@@ -1,4 +1,4 @@
-// Draws a puzzle for printing, and its answer as a necklace on velvet.
+// Draws a puzzle as an SVG file of its own, and its answer as a necklace on velvet.
 import markup
 import sha256
 import ./grid { Extent }

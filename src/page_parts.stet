@@ -1,4 +1,4 @@
-// The pieces of a printed page, in black and gray. Lengths are in hundredths of a millimeter.
+// The words and grids on a book's page, in black and gray, and in hundredths of a millimeter.
 import markup
 import ./grid_drawing { flat_pearls, rulings, string_path }
 import ./layouts { Area }

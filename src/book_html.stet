@@ -1,7 +1,7 @@
 // Draws a book as one HTML file, with a picture for each page.
 import markup
-import ./books { Entry }
-import ./diagrams { diagram, words }
+import ./book_search { Entry }
+import ./page_parts { diagram, words }
 import ./layouts { Area, Paper, margin, mm }
 import ./plans { Plan, Spot }
 import ./primer
