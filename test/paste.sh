@@ -3,10 +3,7 @@
 # alone, pixel for pixel.
 set -eu
 
-if ! command -v chromium > /dev/null; then
-  echo "chromium isn't installed" > "$SKIP_FILE"
-  exit 0
-fi
+. "$(dirname "$0")/browser.sh"
 
 "$PROGRAM" save others --grade easy --width 6 --seed 1
 "$PROGRAM" save others --grade medium --width 6 --seed 2
@@ -24,10 +21,7 @@ shoot() {
     cat own/*-necklace.svg
   } > $name.html
 
-  # The browser only opens our own file, and its sandbox doesn't start in a container.
-  timeout 120 chromium --headless --no-sandbox --disable-gpu --disable-background-networking \
-    --user-data-dir="$PWD/profile" --window-size=600,700 --screenshot=$name.png $name.html \
-    > browser.log 2>&1
+  browse --window-size=600,700 --screenshot=$name.png $name.html
 }
 
 shoot alone ''

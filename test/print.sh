@@ -2,10 +2,7 @@
 # Has a real browser print books with every layout, and checks the number and size of the pages.
 set -eu
 
-if ! command -v chromium > /dev/null; then
-  echo "chromium isn't installed" > "$SKIP_FILE"
-  exit 0
-fi
+. "$(dirname "$0")/browser.sh"
 
 # The size is a pattern for the width and height in points.
 check() {
@@ -13,10 +10,7 @@ check() {
   shift 2
   pages=$("$PROGRAM" book book.html "$@" --seed 1 --paper "$paper" | sed -n 's/ pages$//p')
   rm -f book.pdf
-
-  # The browser only opens our own file, and its sandbox doesn't start in a container.
-  timeout 120 chromium --headless --no-sandbox --disable-gpu --disable-background-networking \
-    --user-data-dir="$PWD/profile" --print-to-pdf=book.pdf book.html > browser.log 2>&1
+  browse --print-to-pdf=book.pdf book.html
   [ "$(grep -ac '/MediaBox' book.pdf)" = "$pages" ]
   [ "$(grep -acE "/MediaBox \[0 0 $size\]" book.pdf)" = "$pages" ]
 }
