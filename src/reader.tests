@@ -1,4 +1,4 @@
-// Reads a book as its owner would, from nothing but what's drawn on its pages.
+// Reads a book or a picture as its owner would, from nothing but what's drawn.
 import ./grid { Extent, Square }
 import ./puzzles { Puzzle }
 import ./viewer { Color, Element, Page, Point, view }
@@ -39,7 +39,7 @@ pub data Figure {
   label: List<Text>,
 }
 
-fn Figure.square_centered_at(self, point: Point) -> Square {
+pub fn Figure.square_centered_at(self, point: Point) -> Square {
   (across, down) = ((point.x - @frame.left) / @side, (point.y - @frame.top) / @side)
   expect (across - across.floor() - 0.5).abs() < 0.01 and (down - down.floor() - 0.5).abs() < 0.01
   Square {
@@ -53,7 +53,7 @@ fn on_page(path: Element, point: Point) -> Point {
 }
 
 // The rulings have to cross the whole frame, and cut it into squares of one size.
-fn empty_figure(rulings: Element, frame: Element) -> Figure {
+pub fn empty_figure(rulings: Element, frame: Element) -> Figure {
   (Point { x, y }, width, height) = (frame.place(), frame.number("width"), frame.number("height"))
   columns = 1 + rulings.lines.count(((from, to)) => from.x == to.x)
   rows = 1 + rulings.lines.count(((from, to)) => from.y == to.y)
@@ -80,16 +80,34 @@ fn empty_figure(rulings: Element, frame: Element) -> Figure {
   }
 }
 
-fn Figure.follow(edit self, path: Element) {
-  expect @string.is_empty() and Color.named(path.get("stroke") else "white").lightness() < 0.3
-  for (from, to) in path.lines {
+// Lists the squares that a path goes through. If its corners are rounded, each curve's control
+// point is the center of a bend, and the string is straight between them.
+pub fn Figure.squares_along(self, path: Element) -> List<Square> {
+  bends = path.controls
+  legs = if bends.is_empty() {
+    path.lines
+  } else {
+    List.filled_by(bends.size, at => (bends[at], bends[(at + 1) % bends.size]))
+  }
+
+  var squares = List<Square>()
+  for (from, to) in legs {
     var here = @square_centered_at(on_page(path, from))
     end = @square_centered_at(on_page(path, to))
     while here != end {
-      @string.push(here)
+      squares.push(here)
       here = Square { x: here.x + (end.x - here.x).sign(), y: here.y + (end.y - here.y).sign() }
     }
   }
+
+  squares
+}
+
+// A book's string is one plain dark line.
+fn Figure.add_string(edit self, path: Element) {
+  expect @string.is_empty() and path.controls.is_empty()
+  expect Color.named(path.get("stroke") else "white").lightness() < 0.3
+  @string = @squares_along(path)
 }
 
 // A pearl's color is the one that shows at its center, with all that's painted over it.
@@ -110,7 +128,7 @@ pub fn figures_on(page: Page) -> List<Figure> {
     } else if shape.name == "circle" {
       figures[figures.size - 1].add_pearl(shape, page)
     } else if page.shapes.get(at + 1)?.name != "rect" {
-      figures[figures.size - 1].follow(shape)
+      figures[figures.size - 1].add_string(shape)
     }
   }
 

@@ -4,9 +4,12 @@ import ./grid { Direction, Square }
 import ./main { with_tool }
 import ./model
 import ./recipes { Recipe }
+import ./reader { Figure, text_bounds }
 import ./samples { drawn, made, walk }
 import ./viewer { Page, Point, view, view_pasted }
 
+// These two pin the markup itself, which test/captions.sh and the tests of the commands rely on.
+// The rest look at a picture through the viewer.
 test "a puzzle's picture has each pearl in its square, and no string" {
   svg = puzzle_svg(drawn("x... .... ..o."), "easy")
   expect svg.lines().filter(line => line.starts_with("<circle")) == [
@@ -30,68 +33,23 @@ test "a necklace's string is one closed path through the answer's bends" {
   ]
 }
 
-fn square_centered_at(x: Str, y: Str) -> Square {
-  (some(across), some(down)) = (x.to_int(), y.to_int()) else panic("not a point")
-  expect across % 48 == 24 and down % 48 == 24
-  Square { x: across / 48, y: down / 48 }
-}
-
-fn read_pearls(svg: Str, extent: Extent) -> Puzzle {
-  var puzzle = Puzzle.empty(extent)
-  for line in svg.lines().filter(line => line.starts_with("<circle")) {
-    [_, x, _, y, _, _, _, fill, ..] = line.split('"').list() else panic("not a circle")
-    pearl = Pearl.all.first_where(pearl => fill.contains(pearl.name)) else continue  // A shadow.
-    puzzle.put(square_centered_at(x, y), pearl)
-  }
-
-  puzzle
-}
-
-// Each curve's control point is the center of a bend, and the string is straight between them.
-fn read_string(svg: Str) -> List<Square> {
-  bends = svg.split('Q').list()[1..].map(curve => {
-    numbers = curve.words().list()
-    square_centered_at(numbers[0], numbers[1])
-  })
-
-  var ring = List<Square>(), here = bends[bends.size - 1]
-  for bend in bends {
-    while here != bend {
-      ring.push(here)
-      here = Square { x: here.x + (bend.x - here.x).sign(), y: here.y + (bend.y - here.y).sign() }
-    }
-  }
-
-  ring
-}
-
-test "read back from the pictures, the necklace answers the puzzle" {
-  extent = Extent { width: 9, height: 6 }
-  solved = made(9, 6, each(Grade.all), each(0..4))
-  printed = read_pearls(puzzle_svg(solved.puzzle, ""), extent)
-  necklace = necklace_svg(solved.puzzle, solved.answer, "")
-  expect printed == solved.puzzle and read_pearls(necklace, extent) == printed
-  expect Loop.of(extent, read_string(necklace)) is not none
-  expect model.is_answer(printed, read_string(necklace))
-}
-
-// A picture as a person sees it. The squares are found from the frame that's drawn around them.
-type Sight { page: Page, corner: Point, side: F64 }
+// A picture as a person sees it. The squares are found from the rulings and the frame around them.
+type Sight { page: Page, grid: Figure }
 
 fn look_at(svg: Str, extent: Extent) -> Sight {
   shown = view(svg)
-  frame = shown.shapes.first_where(shape => shape.name == "rect" and shape.get("fill") == "none")
+  frame = shown.shapes.find_where(shape => shape.name == "rect" and shape.get("fill") == "none")
     else panic("the grid has no frame")
-  side = frame.number("width") / F64(extent.width)
-  expect side > 0.0 and frame.number("height") == side * F64(extent.height)
-  Sight { page: shown, corner: frame.place(), side }
+  ruled = reader.empty_figure(shown.shapes[frame - 1], shown.shapes[frame])
+  expect ruled.puzzle.extent() == extent and ruled.side == 48.0
+  Sight { page: shown, grid: ruled }
 }
 
 // `dx` and `dy` are from the square's center, and a square's side is 1.
 fn Sight.point(self, square: Square, dx: F64, dy: F64) -> Point {
   Point {
-    x: @corner.x + (F64(square.x) + 0.5 + dx) * @side,
-    y: @corner.y + (F64(square.y) + 0.5 + dy) * @side,
+    x: @grid.frame.left + (F64(square.x) + 0.5 + dx) * @grid.side,
+    y: @grid.frame.top + (F64(square.y) + 0.5 + dy) * @grid.side,
   }
 }
 
@@ -113,6 +71,34 @@ fn Sight.pearl(self, square: Square) -> Pearl? {
 // It looks between the rim of a pearl and the side of the square.
 fn Sight.has_string(self, square: Square, way: Direction) -> Bool {
   @stands_out(@point(square, 0.42 * F64(way.dx), 0.42 * F64(way.dy)), 0.25)
+}
+
+// Each circle has to be centered in its square, unless it's a shadow.
+fn Sight.puzzle(self) -> Puzzle {
+  var puzzle = copy @grid.puzzle
+  for shape in @page.shapes {
+    if shape.name != "circle" or shape.get("fill") == shadow { continue }
+    square = @grid.square_centered_at(shape.place("cx", "cy"))
+    puzzle.put(square, @pearl(square) else panic("a pearl doesn't show"))
+  }
+
+  puzzle
+}
+
+fn Sight.string(self) -> List<Square> {
+  thread =
+    @page.shapes.first_where(shape => shape.get("stroke") == gold) else panic("there's no thread")
+  @grid.squares_along(thread)
+}
+
+test "read back from the pictures, the necklace answers the puzzle" {
+  extent = Extent { width: 9, height: 6 }
+  solved = made(9, 6, each(Grade.all), each(0..4))
+  printed = look_at(puzzle_svg(solved.puzzle, ""), extent).puzzle()
+  necklace = look_at(necklace_svg(solved.puzzle, solved.answer, ""), extent)
+  expect printed == solved.puzzle and necklace.puzzle() == printed
+  expect Loop.of(extent, necklace.string()) is not none
+  expect model.is_answer(printed, necklace.string())
 }
 
 fn links_of(ring: [Square]) -> Set<(Square, Square)> {
@@ -156,24 +142,21 @@ test "the grid lies within the page, below a caption that can be read" {
   puzzle = Puzzle.fully_strung(string)
   sight = look_at(each(puzzle_svg(puzzle, caption), necklace_svg(puzzle, string, caption)), extent)
   far = sight.point(Square { x: extent.width - 1, y: extent.height - 1 }, 0.5, 0.5)
-  expect sight.corner.x >= 10.0
+  expect sight.grid.frame.left >= 10.0
   expect far.x <= sight.page.width - 10.0 and far.y <= sight.page.height - 10.0
 
   expect sight.page.texts.map(((_, words)) => words) == ["A String of Pearls", caption]
   var top = 0.0
   for (text, words) in sight.page.texts {
-    // A letter is taken to be 0.6 of its size wide, and to hang a quarter of it below the line.
-    Point { x, y } = text.place()
-    size = text.number("font-size")
-    half = 0.3 * size * F64(words.char_count())
-    expect text.get("text-anchor") == "middle" and half <= x <= sight.page.width - half
-    expect size >= 10.0 and y - size >= top
+    bounds = text_bounds(text, words)
+    expect text.get("text-anchor") == "middle" and text.number("font-size") >= 10.0
+    expect bounds.left >= 0.0 and bounds.right <= sight.page.width and bounds.top >= top
     ink = viewer.Color.named(text.get("fill") else "black")
     expect ink.contrast(sight.page.color_at(text.place())) > 0.5
-    top = y + size / 4.0
+    top = bounds.bottom
   }
 
-  expect sight.corner.y > top
+  expect sight.grid.frame.top > top
 }
 
 // Both pictures of some recipes, of which many differ in just one of grade, width, height and seed.
@@ -201,8 +184,8 @@ test "pictures that are pasted into one web page each look as they do alone" {
 // Even a part that's the same in both isn't safe to share, since a browser won't paint with one
 // from a picture that's hidden.
 test "no two pictures have an id in common" {
-  ids = gallery().flat_map(svg => svg.split_text(` id="`).list()[1..].map(rest => rest.cut('"').0))
-  expect Set.of(ids).size == ids.size
+  ids = gallery().flat_map(viewer.ids)
+  expect ids.size > 0 and Set.of(ids).size == ids.size
 }
 
 test "two necklaces in one web page each show their own string" with scenarios {

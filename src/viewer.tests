@@ -60,9 +60,10 @@ fn points(text: Str) -> List<Point> {
   text.words().map(word => number(word)).chunks(2).map(pair => Point { x: pair[0], y: pair[1] })
 }
 
-// Turns a path into straight lines.
-fn flatten(path: Str) -> List<(Point, Point)> {
-  var lines = List<(Point, Point)>(), start = Point { x: 0.0, y: 0.0 }, here = start, rest = path
+// Turns a path into straight lines, and also lists the control point of each of its curves.
+fn flatten(path: Str) -> (List<(Point, Point)>, List<Point>) {
+  var lines = List<(Point, Point)>(), controls = List<Point>()
+  var start = Point { x: 0.0, y: 0.0 }, here = start, rest = path
   while not rest.is_empty() {
     end = 1 + (rest[1..].bytes.find_where(byte => byte.is_letter()) else rest.size - 1)
     operands = rest[1..end]
@@ -77,6 +78,7 @@ fn flatten(path: Str) -> List<(Point, Point)> {
       'v' => [Point { ..here, y: here.y + number(operands) }]
       'Q' => {
         [control, to] = points(operands) else panic("not a curve")
+        controls.push(control)
         parts: List<F64> = [0.25, 0.5, 0.75, 1.0]
         parts.map(part => here.toward(control, part).toward(control.toward(to, part), part))
       }
@@ -92,7 +94,7 @@ fn flatten(path: Str) -> List<(Point, Point)> {
     rest = rest[end..]
   }
 
-  lines
+  (lines, controls)
 }
 
 // An element, with what it inherits. `origin` is where its (0, 0) lies on the page.
@@ -103,6 +105,7 @@ pub type Element {
   opacity: F64 = 1.0,
   is_drawn: Bool = true,
   pub lines: List<(Point, Point)> = [],
+  pub controls: List<Point> = [],
 }
 
 const inherited = """
@@ -135,7 +138,7 @@ fn Element.child(self, tag: Tag) -> Element {
   }
 
   child.opacity *= number(tag.get("opacity") else "1")
-  child.lines = flatten(tag.get("d") else "")
+  (child.lines, child.controls) = flatten(tag.get("d") else "")
   child
 }
 
@@ -178,6 +181,15 @@ pub type Page {
 pub fn view(svg: Str) -> Page {
   var defined = Map<Text, Tag>()
   view_after(svg, edit defined)
+}
+
+pub fn ids(svg: Str) -> List<Text> {
+  var found = List<Text>()
+  for token in html.tokens(svg) {
+    if token is :start(tag) and tag.get("id") is some(id) { found.push(id) }
+  }
+
+  found
 }
 
 // Shows pictures that are pasted into one web page. As in a browser, an id means the first element
