@@ -6,13 +6,14 @@ import ./reader { Figure, check_page, figures_on, pages_of }
 import ./samples { asking, mock_entries }
 import ./viewer { Page }
 
-// `signed` is given for a book that saves paper, and is the page that has to say "Answers" at its
-// foot.
-fn printed(entries: [Entry], paper: Paper, signed: Int? = none) -> List<Page> {
-  pages = pages_of(html(entries, Plan.of(entries, save_paper: signed is not none), paper))
+// A book that saves paper has to say "Answers" at the foot of its first page of answers.
+type Edition = plain | paper_saving(first_answers: Int)
+
+fn printed(entries: [Entry], paper: Paper, edition: Edition = :plain) -> List<Page> {
+  pages = pages_of(html(entries, Plan.of(entries, save_paper: edition != :plain), paper))
   (width, height) = if paper == :a4 { (210.0, 297.0) } else { (215.9, 279.4) }
   for at, page in pages {
-    foot = if signed == at + 1 { "Answers {at + 1}" } else { "{at + 1}" }
+    foot = if edition == :paper_saving(at + 1) { "Answers {at + 1}" } else { "{at + 1}" }
     check_page(page, foot, (width * 100.0).round(), (height * 100.0).round())
   }
 
@@ -23,18 +24,18 @@ fn says_answers(page: Page) -> Bool { page.texts.any(((_, words)) => words == "A
 
 // Finds the puzzles before the page that says "Answers", and the answers from there on, and checks
 // that they pair up.
-fn check_book(entries: [Entry], paper: Paper, signed: Int? = none) {
-  pages = printed(entries, paper, signed)
+fn check_book(entries: [Entry], paper: Paper, edition: Edition = :plain) {
+  pages = printed(entries, paper, edition)
   expect pages.count(says_answers) == 1
   turn = pages.find_where(says_answers) else panic("no page says it")
-  if signed is none {
+  if edition == :plain {
     expect pages[turn].texts.size == 2 and pages[turn].shapes.is_empty()
   }
 
   var puzzles = List<(Int, Figure)>(), answers = List<(Int, Figure)>()
   for at in 1..pages.size {
     figures = figures_on(pages[at]).map(figure => (at + 1, figure))
-    expect figures.is_empty() == (at == turn and signed is none)
+    expect figures.is_empty() == (at == turn and edition == :plain)
     if at < turn { puzzles.extend(figures) } else { answers.extend(figures) }
   }
 
@@ -78,19 +79,20 @@ test "numbers of three digits fit too" {
 test "a book that saves paper says where its answers begin, and cites their new pages" {
   set_time_limit(120s)
   book = book_search.collect(asking("easy:6x5:12 easy:13x3:1"), 1)
-  check_book(book.entries, each(Paper.all), signed: 5)
+  check_book(book.entries, each(Paper.all), :paper_saving(5))
 }
 
 test "the word at the foot is clear of the largest answers, and of a number of three digits" {
   set_time_limit(120s)
-  (words, signed) = each(("easy:15x15:13", 9), ("easy:25x32:5", 7), ("easy:3x3:1 ".repeat(98), 100))
-  check_book(mock_entries(words), each(Paper.all), signed)
+  (words, first_answers) =
+    each(("easy:15x15:13", 9), ("easy:25x32:5", 7), ("easy:3x3:1 ".repeat(98), 100))
+  check_book(mock_entries(words), each(Paper.all), :paper_saving(first_answers))
 }
 
 test "saving paper draws the same rules, puzzles and answers, in the same places" {
   set_time_limit(120s)
   (entries, paper) = (mock_entries("easy:5x5:7 easy:3x16:2"), each(Paper.all))
-  (plain, saving) = (printed(entries, paper), printed(entries, paper, signed: 6))
+  (plain, saving) = (printed(entries, paper), printed(entries, paper, :paper_saving(6)))
   expect plain.size == 9 and saving.size == 8 and saving[0] == plain[0]
   for at in 1..5 { expect saving[at].shapes == plain[at].shapes }
   for at in 5..8 { expect figures_on(saving[at]) == figures_on(plain[at + 1]) }

@@ -35,7 +35,8 @@ test "a book may use the largest seed, and names the section that's left unfille
   expect outcome("easy:3x3:9 easy:4x4:2", last - 11) == giving_up(8, 11, 1, "easy:3x3:9")
 }
 
-// The ticket's words, a puzzle at a time: each is the first new one among the next ten seeds.
+// A plain model that shares no code with the search. Each puzzle is the first new one among the
+// next ten seeds.
 fn plain_outcome(asked: [Section], first: Int) -> Text {
   var names = List<Text>(), found = List<Puzzle>(), next = first
   for at, section in asked {

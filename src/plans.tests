@@ -52,7 +52,7 @@ type Height = Int where 3 <= it <= 17
 type SmallCount = Int where 1 <= it <= 13
 type Parts = List<(Width, Height, SmallCount)> where 1 <= it.size <= 4
 
-// This deals the numbers out onto pages, as the tickets describe it.
+// This deals the numbers out onto pages, by the rules in README.md.
 test "a plan matches pages that are put together by hand" (parts: Parts, save_paper: Bool) {
   set_time_limit(120s)
   var pages: List<List<Int>> = [[]], numbers = List<Int>()

@@ -143,7 +143,8 @@ pub fn figures_on(page: Page) -> List<Figure> {
   figures.sorted_by(figure => (figure.frame.top, figure.frame.left))
 }
 
-// Checks all that the ticket asks of every page. `foot` is the words on its lowest line.
+// Checks that a page has the paper's size, is black and gray with text of at least 8 points, keeps
+// 12 mm from the edge and has no overlaps. `foot` is the words on its lowest line.
 pub fn check_page(page: Page, foot: Str, width: F64, height: F64) {
   expect page.width == width and page.height == height
   lowest = page.texts.map(((text, _)) => text.place().y).max()
