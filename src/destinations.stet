@@ -11,6 +11,9 @@ pub fn check(file: Path) {
   claim io.save_with never returned _
   claim before io.remove(removed, _) { io.create_new(removed, _) returned _ }
 
+  // Only a real save meets all that can refuse one, such as permissions and links. So this begins
+  // one, and fails it before its first byte, which makes `save_with` undo what it has done. Getting
+  // that far shows that the file can be saved.
   io.save_with(file, _ => fail Abandoned {}) catch e {
     match e {
       Abandoned(_) => return
@@ -19,12 +22,16 @@ pub fn check(file: Path) {
     }
   }
 
-  // "Invalid" may only mean that `io.save` writes this path in place, as it does /dev/stdout.
+  // "Invalid" has two meanings. Either the path can only name a folder, as "x/" and "x/." do, or
+  // it's in /dev or /sys, where `io.save` writes in place and `save_with` won't. If it's a device
+  // or a stream, such as /dev/stdout, it's let through, since only a write could try it.
   if io.stat(file) is some(found) {
     if found.kind is :folder { fail io.error(file, :is_folder) }
   } else if file.display().ends_with("/") {
     fail io.error(file, :not_folder)
   } else {
+    // What's left is a new name in /dev or /sys, or a path such as "x/." where x isn't a folder.
+    // Making the file either fails for the right reason, or shows that it can be done.
     _ = io.create_new(file, none)
     io.remove(file, durable: false)
   }

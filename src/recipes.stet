@@ -33,14 +33,17 @@ pub fn Recipe.necklace_svg(self, solved: Solved) -> Text {
   standalone_pictures.necklace_svg(solved.puzzle, solved.answer, @caption())
 }
 
-pub fn Recipe.necklace_file(self, folder: Path) -> Path { "{folder}/{@name()}-necklace.svg" }
+pub type Picture = puzzle | necklace
 
 // A file is named for its whole recipe, so puzzles from different recipes never replace each other.
+pub fn Recipe.file(self, picture: Picture, folder: Path) -> Path {
+  "{folder}/{@name()}-{picture.name}.svg"
+}
+
 pub fn Recipe.save(self, solved: Solved, folder: Path) {
   proved require maker.make(@extent, @grade, @seed) == solved
 
-  name = @name()
-  io.save(@necklace_file(folder), @necklace_svg(solved))
-  io.save("{folder}/{name}-puzzle.svg", @puzzle_svg(solved))
-  Console.print("{name}: {solved.puzzle.pearl_squares().size} pearls")
+  io.save(@file(:necklace, folder), @necklace_svg(solved))
+  io.save(@file(:puzzle, folder), @puzzle_svg(solved))
+  Console.print("{@name()}: {solved.puzzle.pearl_squares().size} pearls")
 }

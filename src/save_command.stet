@@ -39,7 +39,7 @@ pub fn save_batch(first: Recipe, count: BatchSize, folder: Path) {
     or (next_seed(first) - 10 >= first.seed and has_saved_nothing_from(next_seed(first) - 10))
 
   io.make_folders(folder)
-  destinations.check(first.necklace_file(folder))
+  destinations.check(first.file(:necklace, folder))  // `Recipe.save` writes this one first.
   var search = Search(first.seed)
   for saved in 0..count {
     invariant Recipe.save.calls.size == saved and Recipe.save never failed

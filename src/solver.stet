@@ -167,6 +167,8 @@ fn refute(board: Board, square: Square, way: Direction, mark: Mark, reach: Size)
     }
   }
 
+  // A step has to name a technique, but a trial's steps are only counted, so the label is never
+  // read. `best_guess` calls the guess short or long once it knows the count.
   var trial = Work { board }
   {
     trial.record(Deduction(:long_guess, square, way, mark))

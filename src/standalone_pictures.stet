@@ -104,6 +104,8 @@ fn lustrous_pearl(pearl: Pearl, disc: Disc, suffix: Int) -> Html {
 // number. It's a hash, since the same necklace always has to be the same text.
 fn id_suffix(answer: Loop, caption: Str) -> Int {
   hash = sha256.sha256(caption + thread_path(answer))
+
+  // Dropping a bit makes the other 63 fit in an Int, with no minus sign.
   Int((hash.be64(0) else panic("a hash has 32 bytes")) >> 1)
 }
 
