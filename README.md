@@ -1,29 +1,47 @@
 # A String of Pearls
 
-Makes loop puzzles with no numbers in the grid (the kind known as Masyu), prints them as SVG, and draws each answer as a necklace. It also makes booklets that are ready to print.
+This program makes loop puzzles with no numbers in the grid, of the kind known as Masyu. It puts them in a booklet that's ready to print, with the answers at the back. It can also draw a single puzzle as an SVG picture, and its answer as a necklace.
 
-To solve one, draw a single closed string through the centers of squares so that it threads every pearl, and never branches or crosses itself.
+To solve a puzzle, draw a single closed string through the centers of squares so that it threads every pearl, and never branches or crosses itself.
 - It goes straight through a **white** pearl, and turns in at least one of the two squares beside it.
 - It turns on a **black** pearl, and goes straight through both squares beside it.
 
-## Running it
+## Your first booklet
+
+Run these two commands in the project's folder. The first builds the program, and the second makes a booklet of three easy puzzles and two hard ones.
 
     stet build
+    tmp/main book gift.html easy:7x7:3 hard:10x10:2 --seed 1
+
+The second command prints this:
+
+    1. easy-7x7-1: page 2, answer on page 5
+    2. easy-7x7-2: page 2, answer on page 5
+    3. easy-7x7-3: page 2, answer on page 5
+    4. hard-10x10-4: page 3, answer on page 5
+    5. hard-10x10-5: page 3, answer on page 5
+    5 pages
+
+Open gift.html in a browser, and print it on both sides at 100%, with the browser's default margins. The same seed always gives the same puzzles, so leave out `--seed` to get fresh ones.
+
+## Single puzzles and batches
+
     tmp/main puzzle --grade easy --seed 7 > puzzle.svg
     tmp/main necklace --grade easy --seed 7 > necklace.svg
     tmp/main steps --grade easy --seed 7
-    tmp/main save book --count 6 --grade hard --width 14 --height 10
-    tmp/main book gift.html easy:7x7:6 hard:12x12:4
+    tmp/main save puzzles --count 6 --grade hard --width 14 --height 10
 
-`steps` lists the deductions that solve the puzzle, and `save` writes each puzzle and its necklace to a folder. The default is a medium puzzle of 10 by 10, from a fresh seed. Each picture's caption has the grade, size and seed that make it again, in this version and every later one, so you can come back for the necklace of any puzzle that you've printed. Any of the pictures can be pasted together into one web page, and each looks as it does alone.
+`puzzle` prints a puzzle, `necklace` prints its answer, and `steps` lists the deductions that solve it. `save` writes several puzzles and their necklaces to a folder. The default is a medium puzzle of 10 by 10, from a fresh seed.
+
+Each picture's caption has the grade, size and seed that make it again, in this version and every later one, so you can come back for the necklace of any puzzle that you've printed. Any of the pictures can be pasted together into one web page, and each looks as it does alone.
 
 `save` goes up through the seeds until it has `--count` different puzzles, and skips a seed that gives a repeat or no puzzle. A small grid can run out: after 10 skips in a row, `save` keeps what it has, says how far it got and exits with 1.
 
 A side is 3 to 60 squares, and a grid of more than 400 squares gets a warning that it may be slow. Depending on the machine, a 15 by 15 puzzle takes up to a few seconds, and a hard 20 by 20 from five to twenty. Expect one to four minutes for a hard 30 by 30, a medium 40 by 40 or an easy 60 by 60, and much longer beyond those.
 
-## Booklets
+## More about booklets
 
-`book FILE SECTION...` writes one self-contained HTML file, and lists each puzzle with its page and its answer's. The book has a page of rules, the puzzles, a page that says "Answers", and the answers. Open it in a browser, and print it on both sides at 100%, with the browser's default margins. `--paper` is `a4` (the default) or `letter`.
+`book FILE SECTION...` writes one self-contained HTML file, and lists each puzzle with its page and its answer's. The book has a page of rules, the puzzles, a page that says "Answers", and the answers. `--paper` is `a4` (the default) or `letter`.
 
 The file's name comes first. One that begins with `easy:`, `medium:` or `hard:` is taken for a section and refused, so write `./easy:1` if you do want such a name. `book` makes no folder, and says at once if the file is a folder, or if its folder is missing or may not be written to.
 
@@ -56,61 +74,26 @@ The maker reshapes a random loop until pearls on all of its sites pin it down, a
 
 The solver follows a guess outward by easy deductions, nearest first. The guess and every mark after it count, whether or not the contradiction turns out to need them. So the line between medium and hard is rough, and a mirror image of a puzzle can fall on its other side.
 
-Beware of tiny grids, such as 5 by 5. A turned or mirrored puzzle counts as a different one, so their books hold such twins. And hard is often no harder than medium there.
+Beware of tiny grids, such as 5 by 5. A turned or mirrored puzzle counts as a different one, so their batches and books hold such twins. And hard is often no harder than medium there.
 
-## How sure it is
+## What is proved
 
-Proved of every puzzle that's made, by the rules in src/rules.stet:
-- No loop but its answer satisfies all the pearls.
-- It has the size and grade that the maker was asked for. The grade is that of the hardest deduction listed for it.
-- An easy puzzle is solved without trying any guess.
-- Take away any one pearl, and the solver can't finish it at that grade. It might still have just one answer.
+`stet prove --thorough` proves these for every input. The proofs use the rules of the puzzle in src/rules.stet, and the easy rules and patterns in src/stuck.stet.
 
-Proved of the solver, on any puzzle, by the easy rules and patterns in src/stuck.stet:
-- It does all that the rule for one square or one pearl allows before it uses a pattern, guesses or gives up. That it also sees every loop that would close early is only tested.
-- It uses up the three patterns before it guesses, and only names a pattern where the pearls really form one.
-- A medium guess is contradicted within 8 marks, and a hard one within 40, by the solver's own count.
-- It only gives up at medium or hard when no pattern is left, and it has guessed both "string" and "no string" at every undecided place.
+- **A puzzle** has no answer but its own, and has the size and grade that the maker was asked for. Its grade is that of its hardest listed deduction, and an easy one is solved with no guess. Without any one pearl, the solver can't finish it at that grade, though it might still have just one answer.
+- **The solver** uses up the rules for one square or pearl before it tries a pattern, and the patterns before it guesses. By its own count, a medium guess is contradicted within 8 marks, and a hard one within 40. It isn't stuck until it has tried every pattern and guess that the grade allows.
+- **A batch or a book** never repeats a puzzle, and each is the one that its grade, size and seed make. One that succeeds has as many as were asked for, and a book has its sections in order and at most 500 puzzles. Unless a file can't be written, `save` passes over no new puzzle, and only gives up at the largest seed or after 10 skips in a row.
+- **Before any work,** the grid's sides are from 3 to 60, a book's file has passed its check, and there has been one warning if the grid or the book is large, and otherwise none.
+- **A book is saved** at most once, after all of its puzzles are found and before its list is printed. It succeeds just when that save does.
+- **In a book's planned layout,** the puzzles come in order and then the answers, and no answer shares a sheet with its puzzle or faces it. Saving paper moves no puzzle and never adds a page. The grids don't overlap, and are at least 12 mm from the edge. Their squares are square, and at least 7 mm in a puzzle and 3 mm in an answer.
 
-That it counts a guess's marks rightly, and follows each guess all the way to the limit, is only tested.
+That the answer is one closed loop which satisfies every pearl is checked for each puzzle as it's made. The check is proved to let nothing wrong through.
 
-Proved of the commands:
-- A run of `save` never saves the same puzzle twice, and each is the one that its grade, size and seed make.
-- If `save` succeeds, it has saved exactly `--count` puzzles.
-- Unless a file can't be written, `save` passes over no new puzzle, and only gives up at the largest seed or after 10 skips in a row. That it does stop at 10 is only tested.
-- No work starts on a grid with a side outside 3 to 60.
-- One warning comes before any work on a grid of more than 400 squares, on a book that has one, or on a book of more than 2,000 squares. Other runs get none. Which warning it is, is only tested.
-- `book` gives no warning and looks for no puzzle until its file has passed a check. That the check refuses the right files, and leaves nothing behind, is only tested.
+## What is only tested
 
-Proved of a book:
-- It never repeats a puzzle, unless turned or mirrored, and each puzzle and its answer are the ones that their grade, size and seed make.
-- It has the puzzles that each section asks for, in the order of the sections, and at most 500 in all. Which seeds it skips, and when it gives up, is only tested.
-- It's saved at most once, to the file that was named, and only after all of its puzzles were found. Its list is only printed after that.
-- It succeeds if that save does, and otherwise fails. So a list that can't be printed is reported, but doesn't fail the book.
+`stet test --thorough --scripts` runs the tests. The scripts need the optimized build that `--thorough` makes.
 
-Proved of the layout that's worked out for a book:
-- No answer shares a sheet with its puzzle or faces it, with `--save-paper` or without.
-- The puzzles come in order, then any "Answers" page, and then the answers in order, starting on a new page.
-- Saving paper never makes a book longer, or moves a puzzle. It drops the "Answers" page and moves each answer up one page. But if an answer would then share a sheet with its puzzle or face it, nothing changes.
-- Each grid has its own share of a page, which overlaps no other and is at least 12 mm from the edge.
-- A grid isn't stretched, and is as large as fits below its label. Its squares are at least 7 mm in a puzzle, and 3 mm in an answer.
-
-These proofs don't cover how your options are read, or what's drawn and written. So it's only tested that the printed book follows this layout, that the pages cited and listed are right, and that the captions, file names and messages are right. The same goes for the size of each paper, and for where the words go on a page.
-
-Checked for every puzzle as it's made, by checks that are proved to let nothing wrong through:
-- The answer is one closed loop that never branches or crosses itself, and it satisfies every pearl.
-
-Only tested:
-- A puzzle is found at all, and a run with no seed makes a new one.
-- A caption still gives the same pearls and answer. About 1,800 puzzles are on record, at every grade, on square and oblong grids (test/captions.txt and src/captions.tests). An edit that changes only a rare seed could still get past them, so treat any edit to the maker, the loop's growth or the solver with suspicion, and run `slow/captions.sh` after it, which checks the largest grids.
-- Each listed step follows from the marks before it, for the reason that it gives, and a hard guess only comes when there's no medium one. A referee that shares no reasoning with the solver (src/referee.tests) replays the steps. It checks the marks of each guess too, but takes their order from the solver.
-- Easy deductions don't solve a medium or hard puzzle, or an easy one that lacks a pearl. The referee works those out by itself. That medium deductions don't solve a hard puzzle, or that a medium or hard one needs each pearl, also rests on the solver's way of following a guess.
-- The solver notices when its marks have finished the loop.
-- `steps` gives each deduction's row, column, direction and reason.
-- The pictures show each pearl in its square and its color, the necklace's thread along the answer, and the grid and caption within the page. A small SVG viewer (src/viewer.tests) judges that, and not a browser. It leaves out the beads on the thread, and estimates the width of text.
-- Pictures that share a web page look as they do alone. The same viewer judges that, and test/paste.sh compares the pixels in Chromium, if it's installed.
-- A book's pages. The tests read them back with the same viewer (src/reader.tests), and check that each numbered answer solves the puzzle of that number, that each cited page is right, and the margins, colors, text sizes and overlaps. The number of grids to a page is compared with pages that are dealt out by hand.
-- A browser prints a book on the right number of pages, of the right size. test/print.sh tries that in Chromium, if it's installed, and no other browser has been tried.
-- Reading the command line, the exit codes and messages, and the names and contents of the saved files.
-
-The tests also compare small puzzles with a search through every possible loop.
+- **The commands.** No proof covers how options are read, the words of messages and warnings, exit codes, file names, or which files the early check refuses. Nor does one say that a puzzle is found at all, that a search does stop at 10 skips, or which seeds end up in a book.
+- **The steps and grades.** A separate referee (src/referee.tests) checks each step's reason, that no easier deduction was passed over, and the marks of each guess, though it takes their order from the solver. Small puzzles are also compared with a search through every loop.
+- **All that's drawn.** A small SVG viewer (src/viewer.tests) reads back the pictures and a book's pages, with their pearls, answers, cited pages and margins. It leaves out a necklace's beads, and estimates the width of text. If Chromium is installed, it also prints books and shows pasted pictures. No other browser has been tried.
+- **That a caption keeps its puzzle.** About 1,800 puzzles are on record, but an edit that changes only a rare seed could get past them. After any edit to the maker, the loop's growth or the solver, also run `slow/captions.sh`, which checks the largest grids.
