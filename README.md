@@ -82,7 +82,7 @@ Beware of tiny grids, such as 5 by 5. A turned or mirrored puzzle counts as a di
 
 - **A puzzle** has no answer but its own, and has the size and grade that the maker was asked for. Its grade is that of its hardest listed deduction, and an easy one is solved with no guess. Without any one pearl, the solver can't finish it at that grade, though it might still have just one answer.
 - **The solver** uses up the rules for one square or pearl before it tries a pattern, and the patterns before it guesses. By its own count, a medium guess is contradicted within 8 marks, and a hard one within 40. It isn't stuck until it has tried every pattern and guess that the grade allows.
-- **A batch or a book** never repeats a puzzle, and each is the one that its grade, size and seed make. One that succeeds has as many as were asked for, and a book has its sections in order and at most 500 puzzles. Unless a file can't be written, `save` passes over no new puzzle, and only gives up at the largest seed or after 10 skips in a row.
+- **A batch or a book** never repeats a puzzle, and each of its puzzles is the one that its grade, size and seed make. One that succeeds has as many as were asked for, and a book has its sections in order and at most 500 puzzles. Unless a file can't be written, `save` passes over no new puzzle, and only gives up at the largest seed or after 10 skips in a row.
 - **Before any work,** the grid's sides are from 3 to 60, a book's file has passed its check, and there has been one warning if the grid or the book is large, and otherwise none.
 - **A book is saved** at most once, after all of its puzzles are found and before its list is printed. It succeeds just when that save does.
 - **In a book's planned layout,** the puzzles come in order and then the answers, and no answer shares a sheet with its puzzle or faces it. Saving paper moves no puzzle and never adds a page. The grids don't overlap, and are at least 12 mm from the edge. Their squares are square, and at least 7 mm in a puzzle and 3 mm in an answer.
@@ -94,6 +94,6 @@ That the answer is one closed loop which satisfies every pearl is checked for ea
 `stet test --thorough --scripts` runs the tests. The scripts need the optimized build that `--thorough` makes.
 
 - **The commands.** No proof covers how options are read, the words of messages and warnings, exit codes, file names, or which files the early check refuses. Nor does one say that a puzzle is found at all, that a search does stop at 10 skips, or which seeds end up in a book.
-- **The steps and grades.** A separate referee (src/referee.tests) checks each step's reason, that no easier deduction was passed over, and the marks of each guess, though it takes their order from the solver. Small puzzles are also compared with a search through every loop.
+- **The steps and grades.** A separate referee (src/referee.tests) checks each step's reason, that no easier deduction was passed over, and the marks of each guess, though it takes their order from the solver. That the solver sees every loop that would close early, follows a guess to its limit and notices a finished loop is only tested too. Small puzzles are also compared with a search through every loop.
 - **All that's drawn.** A small SVG viewer (src/viewer.tests) reads back the pictures and a book's pages, with their pearls, answers, cited pages and margins. It leaves out a necklace's beads, and estimates the width of text. If Chromium is installed, it also prints books and shows pasted pictures. No other browser has been tried.
 - **That a caption keeps its puzzle.** About 1,800 puzzles are on record, but an edit that changes only a rare seed could get past them. After any edit to the maker, the loop's growth or the solver, also run `slow/captions.sh`, which checks the largest grids.
